@@ -1,0 +1,60 @@
+// The processor's hardware, and how it cuts a multiplication into tiles.
+
+// A column of the grid adds up its products in 32 bits, which is enough for this many of them.
+pub type Side = Int where 1 <= it <= 65_536
+pub type Count = Size where it >= 1
+pub type Bits = Int where 1 <= it <= 64
+
+pub data Design {
+  rows: Side = 32,
+  columns: Side = 32,
+
+  // The most rows that one instruction streams through the grid, and that an accumulator holds.
+  tile_height: Count = 128,
+
+  // How many weights each cell holds. With two, one tile can load while another is in use.
+  weight_banks: Count = 2,
+  accumulators: Count = 2,
+  accumulator_bits: Bits = 32,
+}
+
+// What an accumulator holds when the exact sum is `sum`: its low bits, in two's complement.
+pub fn wrap(sum: Int, bits: Bits) -> Int {
+  spec turn = i128(1) << bits
+
+  claim -turn <= 2 * result < turn
+  claim (sum - result) % turn == 0
+
+  (sum <<% (64 - bits)) >> (64 - bits)
+}
+
+// The sizes in a multiplication of a `rows` by `depth` matrix and a `depth` by `columns` one.
+pub data Shape { rows: Size, depth: Size, columns: Size }
+
+// One of those sizes, cut into tiles of `step`. The last tile is short if they don't fit evenly.
+pub data Axis { size: Size, step: Count }
+
+pub fn Axis.tiles(self) -> Size { @size.ceil_div(@step) }
+
+pub fn Axis.has(self, tile: Int) -> Bool { 0 <= tile < @tiles() }
+
+pub fn Axis.first(self, tile: Size) -> Size { tile * @step }
+
+pub fn Axis.length(self, tile: Size) -> Count {
+  require @has(tile)
+
+  min(@step, @size - @first(tile))
+}
+
+pub fn Axis.longest(self) -> Size { min(@step, @size) }
+
+pub data Tiling { rows: Axis, depth: Axis, columns: Axis }
+
+// The depth runs down the grid's rows, since that's the way that sums move.
+pub fn Design.tiling(self, shape: Shape) -> Tiling {
+  Tiling {
+    rows: Axis { size: shape.rows, step: @tile_height },
+    depth: Axis { size: shape.depth, step: @rows },
+    columns: Axis { size: shape.columns, step: @columns },
+  }
+}

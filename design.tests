@@ -1,0 +1,27 @@
+test wrap {
+  127, 8      => 127
+  128, 8      => -128
+  -129, 8     => 127
+  1, 1        => -1
+  70_000, 16  => 4464
+  1 << 31, 32 => -2_147_483_648
+  -5, 64      => -5
+}
+
+test "a wrapped sum fits the width, and differs by whole turns" (sum: Int, bits: Bits) {
+  turn = i128(1) << bits
+  expect -turn / 2 <= i128(wrap(sum, bits)) < turn / 2
+  expect (i128(sum) - i128(wrap(sum, bits))) % turn == 0
+}
+
+test "tiles cover an axis with no gap or overlap" {
+  axis = Axis { size: each(0..10), step: each(1..12) }
+  var covered = 0
+  for tile in 0..axis.tiles() {
+    expect axis.first(tile) == covered and axis.length(tile) <= axis.longest()
+    covered += axis.length(tile)
+  }
+
+  expect covered == axis.size
+  expect not axis.has(-1) and not axis.has(axis.tiles())
+}
