@@ -1,0 +1,105 @@
+// Decides the cycle on which each instruction starts.
+//
+// The processor has three units, which work side by side: the loader, the feeder and the storer.
+// Each runs its own instructions in order, and starts one as soon as that's safe.
+import ./design { Count, Design }
+
+pub type Cycle = Int where it >= 0
+
+// A tile of the product.
+pub data Tile { row: Size, column: Size }
+
+// Weights enter at the top of the grid, bottom row first, and shift down a row in each cycle. So a
+// load takes a cycle for each row, and first disturbs the grid's row r on cycle `start + r`.
+pub data Load { start: Cycle, bank: Size, depth_tile: Size, column_tile: Size }
+
+// A multiply or an accumulate. Its row i is in the cell (r, c) on cycle `start + i + r + c`, and
+// the sum for column c is in the accumulator a cycle after it was in the bottom row.
+pub data Pass {
+  start: Cycle,
+  height: Count,
+  bank: Size,
+  accumulator: Size,
+  tile: Tile,
+  depth_tile: Size,
+  is_first: Bool,  // A multiply's sums replace what the accumulator held.
+}
+
+// Copies a row of an accumulator to the product in each cycle.
+pub data Store { start: Cycle, height: Count, accumulator: Size, tile: Tile }
+
+pub type Step = load(Load) | pass(Pass) | store(Store)
+
+// Each Cycle here is the first on which that part is free.
+pub type Schedule {
+  pub readonly design: Design,
+  pub readonly steps: List<Step> = [],
+  pub readonly latest_load: Load? = none,
+  loader_free: Cycle = 0,
+  feeder_free: Cycle = 0,
+  storer_free: Cycle = 0,
+  bank_free: List<Cycle>,
+  sums_arrived: List<Cycle>,
+  accumulator_free: List<Cycle>,
+}
+
+pub fn Schedule.new(design: Design) -> Schedule {
+  Schedule {
+    design,
+    bank_free: List<Cycle>.filled(design.weight_banks, 0),
+    sums_arrived: List<Cycle>.filled(design.accumulators, 0),
+    accumulator_free: List<Cycle>.filled(design.accumulators, 0),
+  }
+}
+
+// Loads take the banks in turn.
+pub fn Schedule.add_load(edit self, depth_tile: Size, column_tile: Size) {
+  bank = if @latest_load is some(latest) { (latest.bank + 1) % @design.weight_banks } else { 0 }
+  load = Load { start: max(@loader_free, @bank_free[bank]), bank, depth_tile, column_tile }
+  @loader_free = load.start + @design.rows
+  @latest_load = load
+  @steps.push(:load(load))
+}
+
+// A pass uses the weights of the latest load.
+pub fn Schedule.add_pass(
+  edit self,
+  row_tile: Size,
+  height: Count,
+  accumulator: Size,
+  is_first: Bool,
+) {
+  require @latest_load is not none, accumulator < @design.accumulators
+
+  load = @latest_load else panic("a pass follows a load")
+  start = max(max(@feeder_free, @loader_free), @accumulator_free[accumulator])
+  @feeder_free = start + height
+
+  // A load disturbs each row of the grid a cycle after the one above, which is also how the rows
+  // are skewed. So it can begin once the last row has left the top right cell.
+  @bank_free[load.bank] = @feeder_free + @design.columns - 1
+  @sums_arrived[accumulator] = @feeder_free + @design.columns - 1 + @design.rows
+
+  tile = Tile { row: row_tile, column: load.column_tile }
+  @steps.push(:pass(Pass {
+    start,
+    height,
+    bank: load.bank,
+    accumulator,
+    tile,
+    depth_tile: load.depth_tile,
+    is_first,
+  }))
+}
+
+pub fn Schedule.add_store(edit self, tile: Tile, height: Count, accumulator: Size) {
+  require accumulator < @design.accumulators
+
+  start = max(@storer_free, @sums_arrived[accumulator])
+  @storer_free = start + height
+  @accumulator_free[accumulator] = @storer_free
+  @steps.push(:store(Store { start, height, accumulator, tile }))
+}
+
+// The cycles until the last load or store has finished.
+pub fn Schedule.cycles(self) -> Cycle { max(@loader_free, @storer_free) }

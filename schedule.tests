@@ -1,0 +1,128 @@
+const origin = Tile { row: 0, column: 0 }
+
+fn starts(schedule: Schedule) -> List<Int> {
+  schedule.steps.map(step => match step {
+    :load(load) => Int(load.start)
+    :pass(pass) => Int(pass.start)
+    :store(store) => Int(store.start)
+  })
+}
+
+fn two_tiles(weight_banks: Count) -> Schedule {
+  var schedule = Schedule.new(Design { rows: 3, columns: 4, weight_banks })
+  for depth_tile in 0..2 {
+    schedule.add_load(depth_tile, 0)
+    schedule.add_pass(0, 5, 0, depth_tile == 0)
+  }
+
+  schedule.add_store(origin, 5, 0)
+  schedule
+}
+
+// The first pass feeds on cycles 3 to 7, so its last row is in the top right cell on cycle 10.
+test "with one bank, a load waits for the rows that need the old weights" {
+  expect starts(two_tiles(1)) == [0, 3, 11, 14, 25]
+  expect two_tiles(1).cycles() == 30
+}
+
+test "with two banks, one pass follows another with no gap" {
+  expect starts(two_tiles(2)) == [0, 3, 3, 8, 19]
+}
+
+// The model works out no times. It moves markers through a grid, and on each cycle it starts
+// whatever the markers that it can see don't rule out.
+type Few = Int where 1 <= it <= 4
+type Which = Int where 0 <= it <= 1
+type Order = load | pass(Few, Which) | store(Few, Which)
+type Orders = List<Order> where it.size <= 16
+
+data Job { order: Order, bank: Int, start: Int? = none, beats_left: Int }
+
+// One value of a job's row. Its sum is on the way to the accumulator when it's below the grid.
+data Marker { job: Size, row: Int, column: Int }
+
+fn must_wait(job: Job, earlier: Job, earlier_markers: [Marker]) -> Bool {
+  is_unfinished = earlier.beats_left > 0
+  match (earlier.order, job.order) {
+    (:load, :load) | (:load, :pass(_, _)) => is_unfinished
+    (:pass(_, _), :pass(_, _)) | (:store(_, _), :store(_, _)) => is_unfinished
+    (:pass(_, _), :load) =>
+      earlier.bank == job.bank and (is_unfinished or earlier_markers.any(marker => marker.row == 0))
+    (:pass(_, a), :store(_, b)) => a == b and (is_unfinished or not earlier_markers.is_empty())
+    (:store(_, a), :pass(_, b)) => a == b and is_unfinished
+    (:load, :store(_, _)) | (:store(_, _), :load) => false
+  }
+}
+
+fn marched(markers: [Marker], design: Design) -> List<Marker> {
+  var next = List<Marker>()
+  for marker in markers {
+    if marker.row == 0 and marker.column + 1 < design.columns {
+      next.push(Marker { ..marker, column: marker.column + 1 })
+    }
+
+    if marker.row < design.rows { next.push(Marker { ..marker, row: marker.row + 1 }) }
+  }
+
+  next
+}
+
+fn modeled_starts(design: Design, orders: [Order]) -> List<Int> {
+  var jobs = List<Job>(), loads = 0
+  for order in orders {
+    if order is :load { loads += 1 }
+    beats_left: Int = match order {
+      :load => design.rows
+      :pass(height, _) | :store(height, _) => height
+    }
+
+    jobs.push(Job { order, bank: (loads - 1) % design.weight_banks, beats_left })
+  }
+
+  var markers = List<Marker>(), cycle = 0
+  while jobs.any(job => job.start is none) {
+    for at in 0..jobs.size {
+      if jobs[at].start is not none { continue }
+      is_held = at.any_below(
+        earlier => must_wait(
+          jobs[at],
+          jobs[earlier],
+          markers.filter(marker => marker.job == earlier),
+        )
+      )
+      if not is_held { jobs[at].start = cycle }
+    }
+
+    for at, edit job in jobs {
+      if job.start is none or job.beats_left == 0 { continue }
+      job.beats_left -= 1
+      if job.order is :pass(_, _) { markers.push(Marker { job: at, row: 0, column: 0 }) }
+    }
+
+    markers = marched(markers, design)
+    cycle += 1
+  }
+
+  jobs.filter_map(job => job.start)
+}
+
+test "each instruction starts on the first cycle that a watcher of the grid would allow" (
+  rows: Few,
+  columns: Few,
+  weight_banks: Few,
+  rest: Orders,
+) {
+  design = Design { rows, columns, weight_banks, accumulators: 2 }
+  var orders: List<Order> = [:load]
+  orders.extend(rest)
+  var schedule = Schedule.new(design)
+  for order in orders {
+    match order {
+      :load => schedule.add_load(0, 0)
+      :pass(height, accumulator) => schedule.add_pass(0, height, accumulator, false)
+      :store(height, accumulator) => schedule.add_store(origin, height, accumulator)
+    }
+  }
+
+  expect starts(schedule) == modeled_starts(design, orders)
+}
