@@ -19,7 +19,7 @@ pub data Design {
 }
 
 // What an accumulator holds when the exact sum is `sum`: its low bits, in two's complement.
-pub fn wrap(sum: Int, bits: Bits) -> Int {
+internal fn wrap(sum: Int, bits: Bits) -> Int {
   spec turn = i128(1) << bits
 
   claim -turn <= 2 * result < turn

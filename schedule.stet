@@ -43,7 +43,7 @@ pub type Schedule {
   accumulator_free: List<Cycle>,
 }
 
-pub fn Schedule.new(design: Design) -> Schedule {
+internal fn Schedule.new(design: Design) -> Schedule {
   Schedule {
     design,
     bank_free: List<Cycle>.filled(design.weight_banks, 0),
@@ -53,7 +53,7 @@ pub fn Schedule.new(design: Design) -> Schedule {
 }
 
 // Loads take the banks in turn.
-pub fn Schedule.add_load(edit self, depth_tile: Size, column_tile: Size) {
+internal fn Schedule.add_load(edit self, depth_tile: Size, column_tile: Size) {
   bank = if @latest_load is some(latest) { (latest.bank + 1) % @design.weight_banks } else { 0 }
   load = Load { start: max(@loader_free, @bank_free[bank]), bank, depth_tile, column_tile }
   @loader_free = load.start + @design.rows
@@ -62,7 +62,7 @@ pub fn Schedule.add_load(edit self, depth_tile: Size, column_tile: Size) {
 }
 
 // A pass uses the weights of the latest load.
-pub fn Schedule.add_pass(
+internal fn Schedule.add_pass(
   edit self,
   row_tile: Size,
   height: Count,
@@ -92,7 +92,7 @@ pub fn Schedule.add_pass(
   }))
 }
 
-pub fn Schedule.add_store(edit self, tile: Tile, height: Count, accumulator: Size) {
+internal fn Schedule.add_store(edit self, tile: Tile, height: Count, accumulator: Size) {
   require accumulator < @design.accumulators
 
   start = max(@storer_free, @sums_arrived[accumulator])

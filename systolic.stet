@@ -4,6 +4,8 @@ pub module
 
 import ./design
 import ./matrix
+import ./program
+import ./schedule
 
 pub type Matrix<T: Plain> = matrix.Matrix<T>
 pub type UnevenRow = matrix.UnevenRow
@@ -15,3 +17,13 @@ pub type Bits = design.Bits
 pub type Shape = design.Shape
 pub type Axis = design.Axis
 pub type Tiling = design.Tiling
+
+pub type Program = program.Program
+pub type Refusal = program.Refusal
+pub type Schedule = schedule.Schedule
+pub type Step = schedule.Step
+pub type Load = schedule.Load
+pub type Pass = schedule.Pass
+pub type Store = schedule.Store
+pub type Tile = schedule.Tile
+pub type Cycle = schedule.Cycle

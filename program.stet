@@ -1,0 +1,154 @@
+// Programs for the processor, which are built a call at a time.
+//
+// A program may visit the tiles in any order, but an instruction that would spoil the product is
+// refused. So every complete program for the same matrices gives the same answer.
+import ./design { Design, Shape, Tiling }
+import ./schedule { Load, Schedule, Tile }
+
+// An accumulator's tile, and which depth tiles have been added to it.
+type Partial { tile: Tile, is_added: List<Bool> }
+
+pub type Program {
+  pub readonly tiling: Tiling,
+  pub readonly schedule: Schedule,
+  partials: List<Partial?>,
+  begun: Set<Tile>,
+}
+
+pub type Refusal =
+  | no_such_weights(Int, Int)
+  | no_such_rows(Int)
+  | no_such_accumulator(Int)
+  | no_weights_loaded
+  | accumulator_empty
+  | accumulator_holds(Tile)
+  | already_begun(Tile)
+  | already_added(Size)
+  | contribution_missing(Size)
+
+Refusal is Shown {
+  fn text(self) -> Text {
+    match self {
+      :no_such_weights(depth, column) => "there's no tile of weights at ({depth}, {column})"
+      :no_such_rows(row_tile) => "there's no row tile {row_tile}"
+      :no_such_accumulator(accumulator) => "there's no accumulator {accumulator}"
+      :no_weights_loaded => "no weights have been loaded"
+      :accumulator_empty => "the accumulator is empty, so it needs a multiply first"
+      :accumulator_holds(tile) => "the accumulator is in use for tile ({tile.row}, {tile.column})"
+      :already_begun(tile) => "tile ({tile.row}, {tile.column}) has already had its multiply"
+      :already_added(depth_tile) => "depth tile {depth_tile} is already in the accumulator"
+      :contribution_missing(depth_tile) => "depth tile {depth_tile} isn't in the accumulator yet"
+    }
+  }
+}
+
+pub fn Program.new(design: Design, shape: Shape) -> Program {
+  Program {
+    tiling: design.tiling(shape),
+    schedule: Schedule.new(design),
+    partials: List<Partial?>.filled(design.accumulators, none),
+    begun: Set(),
+  }
+}
+
+// Loads a tile of the right matrix into the grid, as the weights for the instructions that follow.
+pub fn Program.load(edit self, depth_tile: Int, column_tile: Int) fails Refusal {
+  if not (@tiling.depth.has(depth_tile) and @tiling.columns.has(column_tile)) {
+    fail :no_such_weights(depth_tile, column_tile)
+  }
+
+  @schedule.add_load(depth_tile, column_tile)
+}
+
+// Streams a tile of the left matrix past the weights, to begin a tile of the product in an empty
+// accumulator.
+pub fn Program.multiply(edit self, row_tile: Int, accumulator: Int) fails Refusal {
+  weights = @weights_for(row_tile)
+  tile = Tile { row: row_tile, column: weights.column_tile }
+  if @partial_in(accumulator) is some(partial) { fail :accumulator_holds(partial.tile) }
+  if @begun.has(tile) { fail :already_begun(tile) }
+
+  var is_added = List.filled(@tiling.depth.tiles(), false)
+  is_added[weights.depth_tile] = true
+  @partials[accumulator] = Partial { tile, is_added }
+  @begun.add(tile)
+  @schedule.add_pass(row_tile, @tiling.rows.length(row_tile), accumulator, is_first: true)
+}
+
+// Streams a tile of the left matrix past the weights, and adds the sums to a tile that's begun.
+pub fn Program.accumulate(edit self, row_tile: Int, accumulator: Int) fails Refusal {
+  weights = @weights_for(row_tile)
+  tile = Tile { row: row_tile, column: weights.column_tile }
+  edit slot = @partials.get(accumulator) else fail :no_such_accumulator(accumulator)
+  edit partial = slot else fail :accumulator_empty
+  if partial.tile != tile { fail :accumulator_holds(partial.tile) }
+  if partial.is_added[weights.depth_tile] { fail :already_added(weights.depth_tile) }
+
+  partial.is_added[weights.depth_tile] = true
+  @schedule.add_pass(row_tile, @tiling.rows.length(row_tile), accumulator, is_first: false)
+}
+
+// Copies a finished tile to the product, and empties its accumulator.
+pub fn Program.store(edit self, accumulator: Int) fails Refusal {
+  partial = @partial_in(accumulator) else fail :accumulator_empty
+  if partial.is_added.find(false) is some(depth_tile) { fail :contribution_missing(depth_tile) }
+
+  tile = partial.tile
+  @schedule.add_store(tile, @tiling.rows.length(tile.row), accumulator)
+  @partials[accumulator] = none
+}
+
+// How many tiles of the product have yet to be stored. With no depth there's nothing to add up,
+// and the product is the zeros that it starts as.
+pub fn Program.tiles_left(self) -> Size {
+  if @tiling.depth.size == 0 { return 0 }
+  stored = @begun.size - @partials.count(partial => partial is not none)
+  @tiling.rows.tiles() * @tiling.columns.tiles() - stored
+}
+
+fn Program.weights_for(self, row_tile: Int) -> Load fails Refusal {
+  if not @tiling.rows.has(row_tile) { fail :no_such_rows(row_tile) }
+  @schedule.latest_load else fail :no_weights_loaded
+}
+
+fn Program.partial_in(self, accumulator: Int) -> read Partial? fails Refusal {
+  if not 0 <= accumulator < @partials.size { fail :no_such_accumulator(accumulator) }
+  try @partials[accumulator]
+}
+
+// A complete program, which finishes one tile of the product at a time. The tiles take the
+// accumulators in turn, so that one can be stored while the next is added up.
+pub fn Program.plan(design: Design, shape: Shape) -> Program {
+  var program = Program.new(design, shape)
+  if program.tiles_left() == 0 { return program }
+
+  tiling = design.tiling(shape)
+  var accumulator = 0
+  for column in 0..tiling.columns.tiles() {
+    for row in 0..tiling.rows.tiles() {
+      program.add_whole_tile(Tile { row, column }, accumulator) catch refusal {
+        panic("the plan is a valid program, but {refusal}")
+      }
+
+      accumulator = (accumulator + 1) % design.accumulators
+    }
+  }
+
+  program
+}
+
+fn Program.add_whole_tile(edit self, tile: Tile, accumulator: Int) fails Refusal {
+  for depth_tile in 0..@tiling.depth.tiles() {
+    is_loaded = @schedule.latest_load is some(load)
+      and load.depth_tile == depth_tile
+      and load.column_tile == tile.column
+    if not is_loaded { @load(depth_tile, tile.column) }
+    if depth_tile == 0 {
+      @multiply(tile.row, accumulator)
+    } else {
+      @accumulate(tile.row, accumulator)
+    }
+  }
+
+  @store(accumulator)
+}
