@@ -31,6 +31,10 @@ internal fn wrap(sum: Int, bits: Bits) -> Int {
 // The sizes in a multiplication of a `rows` by `depth` matrix and a `depth` by `columns` one.
 pub data Shape { rows: Size, depth: Size, columns: Size }
 
+Shape is Shown {
+  fn text(self) -> Text { "{@rows}x{@depth} times {@depth}x{@columns}" }
+}
+
 // One of those sizes, cut into tiles of `step`. The last tile is short if they don't fit evenly.
 pub data Axis { size: Size, step: Count }
 
@@ -49,6 +53,10 @@ pub fn Axis.length(self, tile: Size) -> Count {
 pub fn Axis.longest(self) -> Size { min(@step, @size) }
 
 pub data Tiling { rows: Axis, depth: Axis, columns: Axis }
+
+pub fn Tiling.shape(self) -> Shape {
+  Shape { rows: @rows.size, depth: @depth.size, columns: @columns.size }
+}
 
 // The depth runs down the grid's rows, since that's the way that sums move.
 pub fn Design.tiling(self, shape: Shape) -> Tiling {

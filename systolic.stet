@@ -3,7 +3,9 @@
 pub module
 
 import ./design
+import ./fast
 import ./matrix
+import ./product
 import ./program
 import ./schedule
 
@@ -27,3 +29,11 @@ pub type Pass = schedule.Pass
 pub type Store = schedule.Store
 pub type Tile = schedule.Tile
 pub type Cycle = schedule.Cycle
+
+pub type Product = product.Product
+pub type RunError = product.RunError
+
+// Runs a complete program on the matrices.
+pub fn run(instructions: Program, left: Matrix<i8>, right: Matrix<i8>) -> Product fails RunError {
+  fast.run(instructions, left, right)
+}

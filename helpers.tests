@@ -1,0 +1,90 @@
+// Inputs and a plain multiplication, for the tests of each way to run a program.
+import random
+import ./design { Bits, Design, Shape }
+import ./matrix { Matrix }
+import ./product { Product }
+import ./program { Program }
+
+type Few = Int where 1 <= it <= 4
+type Length = Int where 0 <= it <= 7
+
+// Small enough to watch every cell, and large enough for several tiles along each axis.
+pub data Case {
+  grid: (Few, Few),
+  tile_height: Few,
+  weight_banks: Few,
+  accumulators: Few,
+  bits: Bits,
+  sizes: (Length, Length, Length),
+  seed: u32,
+}
+
+pub fn Case.design(self) -> Design {
+  Design {
+    rows: @grid.0,
+    columns: @grid.1,
+    tile_height: @tile_height,
+    weight_banks: @weight_banks,
+    accumulators: @accumulators,
+    accumulator_bits: @bits,
+  }
+}
+
+pub fn Case.shape(self) -> Shape { Shape { rows: @sizes.0, depth: @sizes.1, columns: @sizes.2 } }
+
+pub fn Case.left(self) -> Matrix<i8> { random_matrix(@sizes.0, @sizes.1, @seed) }
+
+pub fn Case.right(self) -> Matrix<i8> { random_matrix(@sizes.1, @sizes.2, Int(@seed) + 1) }
+
+// Tries random instructions until the program is complete, so only its refusals keep it right.
+pub fn Case.random_program(self) -> Program {
+  var program = Program.new(@design(), @shape()), rng = random.new(@seed)
+  tiling = program.tiling
+  while program.tiles_left() > 0 {
+    program.load(rng.below(tiling.depth.tiles()), rng.below(tiling.columns.tiles()))
+    for _ in 0..rng.below(40) {
+      row_tile = rng.below(tiling.rows.tiles())
+      accumulator = rng.below(@accumulators)
+      match rng.below(3) {
+        0 => program.multiply(row_tile, accumulator)
+        1 => program.accumulate(row_tile, accumulator)
+        else => program.store(accumulator)
+      } catch _ {}
+    }
+  }
+
+  // A load that nothing uses is allowed too.
+  if rng.below(4) == 0 {
+    program.load(0, 0) catch _ {}
+  }
+
+  program
+}
+
+pub fn random_matrix(rows: Size, columns: Size, seed: Int) -> Matrix<i8> {
+  var rng = random.new(seed)
+  Matrix<i8>.filled_by(rows, columns, (_, _) => i8(rng.below(256) - 128))
+}
+
+// The schoolbook method, with an accumulator that overflows after each addition.
+pub fn plain_product(left: Matrix<i8>, right: Matrix<i8>, bits: Bits) -> Product {
+  turn = i128(1) << bits
+  var entries = List<Int>(), wrapped = 0
+  for row in 0..left.rows {
+    for column in 0..right.columns {
+      var held = i128(0), exact = i128(0)
+      for k in 0..left.columns {
+        term = i128(left.at(row, k)) * i128(right.at(k, column))
+        exact += term
+        held = (held + term) % turn
+        if 2 * held >= turn { held -= turn }
+        if 2 * held < -turn { held += turn }
+      }
+
+      entries.push(Int(held))
+      if held != exact { wrapped += 1 }
+    }
+  }
+
+  Product { matrix: Matrix.new(left.rows, right.columns, entries), wrapped }
+}
