@@ -8,6 +8,7 @@ import ./matrix
 import ./product
 import ./program
 import ./schedule
+import ./simulation
 
 pub type Matrix<T: Plain> = matrix.Matrix<T>
 pub type UnevenRow = matrix.UnevenRow
@@ -32,6 +33,8 @@ pub type Cycle = schedule.Cycle
 
 pub type Product = product.Product
 pub type RunError = product.RunError
+pub type Simulation = simulation.Simulation
+pub type Cell = simulation.Cell
 
 // Runs a complete program on the matrices.
 pub fn run(instructions: Program, left: Matrix<i8>, right: Matrix<i8>) -> Product fails RunError {

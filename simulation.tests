@@ -1,0 +1,54 @@
+import ./design { Shape }
+import ./helpers { Case, plain_product, random_matrix }
+
+test "a row marches through the grid, skewed" {
+  left = Matrix<i8>.from_rows([[2, 3]])
+  right = Matrix<i8>.from_rows([[10], [100]])
+  plan = Program.plan(Design { rows: 2, columns: 2 }, Shape { rows: 1, depth: 2, columns: 1 })
+  var simulation = Simulation.new(plan, left, right)
+  var frames = List<List<Cell?>>()
+  while simulation.step() {
+    frames.push(
+      [(0, 0), (0, 1), (1, 0), (1, 1)].map(((row, column)) => simulation.cell(row, column))
+    )
+  }
+
+  expect frames.map(frame => frame.count(cell => cell is not none)) == [0, 0, 1, 2, 1, 0, 0]
+  expect frames[2][0] == Cell { left_row: 0, value: 2, weight: 10, sum: 20 }
+  expect frames[3][1] == Cell { left_row: 0, value: 2, weight: none, sum: 0 }
+  expect frames[3][2] == Cell { left_row: 0, value: 3, weight: 100, sum: 320 }
+  expect frames[4][3] == Cell { left_row: 0, value: 3, weight: none, sum: 0 }
+  expect not simulation.step() and simulation.cycles_run == 7
+  expect simulation.finish().matrix.entries == [320]
+}
+
+test "every accepted program gives the ordinary product, cycle by cycle" (case: Case) {
+  expected = plain_product(case.left(), case.right(), case.bits)
+  for program in [Program.plan(case.design(), case.shape()), case.random_program()] {
+    expect Simulation.new(program, case.left(), case.right()).finish() == expected
+  }
+}
+
+// The product's test only means something if breaking the rules would show in it.
+test "starting a load or a store one cycle early spoils the product" {
+  left = random_matrix(3, 4, 1)
+  right = random_matrix(4, 3, 2)
+  design = Design { rows: 2, columns: 3, weight_banks: 1 }
+  plan = Program.plan(design, Shape { rows: 3, depth: 4, columns: 3 })
+  var early_load = Simulation.new(plan, left, right)
+  early_load.loads[1].start -= 1
+  expect early_load.finish() != plain_product(left, right, 32)
+
+  // A store reads a row at a time, so only a tile of one row needs its last sum at once.
+  row = random_matrix(1, 4, 1)
+  var early_store =
+    Simulation.new(Program.plan(design, Shape { rows: 1, depth: 4, columns: 3 }), row, right)
+  early_store.stores[0].start -= 1
+  expect early_store.finish() != plain_product(row, right, 32)
+}
+
+test "an unfinished program isn't simulated" {
+  program = Program.new(Design {}, Shape { rows: 1, depth: 1, columns: 1 })
+  one = random_matrix(1, 1, 0)
+  expect Simulation.new(program, one, one) fails :tiles_not_stored(1)
+}
