@@ -101,5 +101,8 @@ internal fn Schedule.add_store(edit self, tile: Tile, height: Count, accumulator
   @steps.push(:store(Store { start, height, accumulator, tile }))
 }
 
-// The cycles until the last load or store has finished.
-pub fn Schedule.cycles(self) -> Cycle { max(@loader_free, @storer_free) }
+// The first cycle on which every sum is in its accumulator.
+pub fn Schedule.drained(self) -> Cycle { @sums_arrived.max() else panic("there's an accumulator") }
+
+// The cycles until every instruction has finished.
+pub fn Schedule.cycles(self) -> Cycle { max(@drained(), max(@loader_free, @storer_free)) }

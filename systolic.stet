@@ -9,6 +9,7 @@ import ./product
 import ./program
 import ./schedule
 import ./simulation
+import ./timeline
 
 pub type Matrix<T: Plain> = matrix.Matrix<T>
 pub type UnevenRow = matrix.UnevenRow
@@ -35,6 +36,11 @@ pub type Product = product.Product
 pub type RunError = product.RunError
 pub type Simulation = simulation.Simulation
 pub type Cell = simulation.Cell
+
+pub type Timeline = timeline.Timeline
+pub type Activity = timeline.Activity
+pub type Span = timeline.Span
+pub type Tally = timeline.Tally
 
 // Runs a complete program on the matrices.
 pub fn run(instructions: Program, left: Matrix<i8>, right: Matrix<i8>) -> Product fails RunError {

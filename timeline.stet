@@ -1,0 +1,184 @@
+// What each cell does on each cycle.
+//
+// Timing doesn't depend on the numbers, so this needs only the program. Every cell sees what the
+// top left one saw, `row + column` cycles later, so one record for each pass covers the whole grid.
+import ./design { Design }
+import ./program { Program }
+import ./schedule { Cycle }
+
+// The last four are the reasons for waiting.
+pub table Activity | symbol: Char | meaning: Str {
+  working          | '#'          | "multiplying two real numbers"
+  padding          | 'o'          | "multiplying zeros beyond a matrix's edge"
+  filling          | '>'          | "waiting for rows that are on their way in"
+  draining         | '.'          | "waiting for earlier rows to get out"
+  loading          | 'w'          | "waiting for weights to shift in"
+  storing          | 's'          | "waiting for a tile to be stored"
+}
+
+// The cycles from `from` up to, but not including, `until`.
+pub data Span { activity: Activity, from: Cycle, until: Cycle }
+
+// Counts of cell-cycles, each of which is one cell for one cycle.
+pub type Tally { counts: [Int; 6] = [0; 6] }
+
+Tally is Equal
+
+pub fn Tally.of(self, activity: Activity) -> Int { @counts[Int(activity)] }
+
+pub fn Tally.total(self) -> Int { @counts.sum() }
+
+pub fn Tally.waiting(self) -> Int { @total() - @of(:working) - @of(:padding) }
+
+fn Tally.add(edit self, activity: Activity, count: Int) { @counts[Int(activity)] += count }
+
+// A wait and the pass that ends it, as the top left cell sees them. The last one has no pass.
+data Stretch {
+  previous_end: Cycle?,
+  drained: Cycle,
+  loaded: Cycle,
+  start: Cycle,
+  height: Size = 0,
+
+  // The part of the grid that has real weights.
+  depth: Size = 0,
+  width: Size = 0,
+}
+
+pub type Timeline {
+  pub readonly design: Design,
+  pub readonly cycles: Cycle,
+  stretches: List<Stretch>,
+}
+
+pub fn Timeline.new(program: Program) -> Timeline {
+  design = program.schedule.design
+  var stretches = List<Stretch>(), previous_end: Cycle? = none
+
+  // A load or a store that starts later than its unit was free was held up by rows in the grid.
+  var loader_free = 0, load_held_until = 0, storer_free = 0, store_held_until = 0
+  var accumulator_held_until = List.filled(design.accumulators, 0)
+  for step in program.schedule.steps {
+    match step {
+      :load(load) => {
+        if load.start > loader_free { load_held_until = load.start }
+        loader_free = load.start + design.rows
+      }
+      :store(store) => {
+        if store.start > storer_free { store_held_until = store.start }
+        storer_free = store.start + store.height
+        accumulator_held_until[store.accumulator] = store_held_until
+      }
+      :pass(pass) => {
+        drained = max(load_held_until, accumulator_held_until[pass.accumulator])
+        stretches.push(Stretch {
+          previous_end,
+          drained,
+          loaded: max(drained, loader_free),
+          start: pass.start,
+          height: pass.height,
+          depth: program.tiling.depth.length(pass.depth_tile),
+          width: program.tiling.columns.length(pass.tile.column),
+        })
+
+        previous_end = pass.start + pass.height
+      }
+    }
+  }
+
+  cycles = program.schedule.cycles()
+  drained = program.schedule.drained()
+  stretches.push(Stretch {
+    previous_end,
+    drained,
+    loaded: max(drained, loader_free),
+    start: cycles,
+  })
+
+  Timeline { design, cycles, stretches }
+}
+
+pub fn Timeline.activity(self, row: Size, column: Size, cycle: Cycle) -> Activity {
+  require row < @design.rows, column < @design.columns, cycle < @cycles
+
+  at = @stretches.partition_point(each => each.start + each.height + row + column <= cycle)
+  spans = @spans_in(@stretches[at], row, column)
+  span = spans.first_where(each => cycle < each.until) else panic("a stretch covers its cycles")
+  span.activity
+}
+
+// One cell's whole history, in order. Neighboring spans have different activities.
+pub fn Timeline.spans(self, row: Size, column: Size) -> List<Span> {
+  require row < @design.rows, column < @design.columns
+
+  var spans = List<Span>()
+  for stretch in @stretches {
+    for span in @spans_in(stretch, row, column) {
+      if span.from == span.until { continue }
+      if edit spans.last() is some(last) and last.activity == span.activity {
+        last.until = span.until
+      } else {
+        spans.push(span)
+      }
+    }
+  }
+
+  spans
+}
+
+pub fn Timeline.cell_tally(self, row: Size, column: Size) -> Tally {
+  var tally = Tally {}
+  for span in @spans(row, column) { tally.add(span.activity, span.until - span.from) }
+  tally
+}
+
+// The sum of every cell's tally.
+pub fn Timeline.tally(self) -> Tally {
+  (rows, columns) = (@design.rows, @design.columns)
+  var tally = Tally {}
+  for stretch in @stretches {
+    real_cells = stretch.depth * stretch.width
+    tally.add(:working, stretch.height * real_cells)
+    tally.add(:padding, stretch.height * (rows * columns - real_cells))
+    if stretch.previous_end == stretch.start { continue }
+
+    // The cells on a diagonal all wait alike.
+    for diagonal in 0..rows + columns - 1 {
+      cells = min(diagonal, rows - 1) - max(diagonal - columns + 1, 0) + 1
+      for span in @waits_in(stretch, diagonal) {
+        tally.add(span.activity, cells * (span.until - span.from))
+      }
+    }
+  }
+
+  tally
+}
+
+// Some of these may be empty.
+fn Timeline.spans_in(self, stretch: Stretch, row: Size, column: Size) -> [Span; 5] {
+  waits = @waits_in(stretch, row + column)
+  from = waits[3].until
+  activity: Activity = if row < stretch.depth and column < stretch.width {
+    :working
+  } else {
+    :padding
+  }
+
+  [waits[0], waits[1], waits[2], waits[3], Span { activity, from, until: from + stretch.height }]
+}
+
+// The causes of a wait end at the same time for the whole grid. A cell gets the part of each that
+// falls between its own two passes.
+fn Timeline.waits_in(self, stretch: Stretch, diagonal: Size) -> [Span; 4] {
+  from = if stretch.previous_end is some(end) { end + diagonal } else { 0 }
+  until = min(stretch.start + diagonal, @cycles)
+  drained = max(stretch.drained, from)
+  loaded = max(stretch.loaded, from)
+  started = max(stretch.start, from)
+  [
+    Span { activity: :draining, from, until: drained },
+    Span { activity: :loading, from: drained, until: loaded },
+    Span { activity: :storing, from: loaded, until: started },
+    Span { activity: :filling, from: started, until },
+  ]
+}
