@@ -2,6 +2,9 @@
 //
 // Timing doesn't depend on the numbers, so this needs only the program. Every cell sees what the
 // top left one saw, `row + column` cycles later, so one record for each pass covers the whole grid.
+part pictures
+
+import unicode
 import ./design { Design }
 import ./program { Program }
 import ./schedule { Cycle }

@@ -103,3 +103,49 @@ test "spans and tallies count each cycle of each cell once" (case: Case, is_plan
   expect whole.waiting()
     == whole.of(:filling) + whole.of(:draining) + whole.of(:loading) + whole.of(:storing)
 }
+
+fn ragged_timeline() -> Timeline {
+  design = Design { rows: 2, columns: 2, weight_banks: 1 }
+  Timeline.new(Program.plan(design, Shape { rows: 3, depth: 3, columns: 2 }))
+}
+
+test "a summary has a line for each activity" {
+  expect ragged_timeline().summary() == """
+    17 cycles on a grid of 2x2
+    # working   18  26.5%  multiplying two real numbers
+    o padding    6   8.8%  multiplying zeros beyond a matrix's edge
+    > filling    8  11.8%  waiting for rows that are on their way in
+    . draining   9  13.2%  waiting for earlier rows to get out
+    w loading   15  22.1%  waiting for weights to shift in
+    s storing   12  17.6%  waiting for a tile to be stored
+
+    """
+}
+
+test "a chart has a line for each cell" {
+  expect ragged_timeline().chart(1, 1000) == """
+    cycle           10
+    0,0    w###.ww###...sss
+    0,1    w>###ww>###..sss
+    1,0    w>###ww>ooo..sss
+    1,1    w>>###w>>ooo.sss
+
+    """
+}
+
+test "a film has a frame for each cycle" {
+  expect ragged_timeline().film(7, 12) == """
+    7   8   9   10  11
+    ww  #>  ##  ##  .#
+    ww  >>  o>  oo  oo
+
+    """
+}
+
+test "there's nothing to draw after a program's end" {
+  empty = Timeline.new(
+    Program.plan(Design { rows: 1, columns: 1 }, Shape { rows: 0, depth: 1, columns: 1 })
+  )
+  expect empty.summary().contains("# working   0  0.0%")
+  expect empty.chart(5, 9) == "cycle\n0,0\n" and empty.film(5, 9) == ""
+}

@@ -1,0 +1,64 @@
+// A timeline as text, for a terminal.
+part of timeline
+
+// Where the cell-cycles went. It's also the key to the symbols in a chart or a film.
+pub fn Timeline.summary(self) -> Text {
+  tally = @tally()
+  lines = Activity.all.map(activity => {
+    count = tally.of(activity)
+    share = if count == 0 { 0.0 } else { 100.0 * F64(count) / F64(tally.total()) }
+    line: List<Text> = [
+      "{activity.symbol} {activity.name}",
+      count.with_commas(),
+      "{share.to_fixed(1)}%",
+      activity.meaning,
+    ]
+
+    line
+  })
+
+  heading = "{@cycles.with_commas()} cycles on a grid of {@design.rows}x{@design.columns}\n"
+  heading + unicode.format_table(lines, [:left, :right, :right, :left])
+}
+
+// A line for each cell, with a symbol for each cycle. It stops early if the program does.
+pub fn Timeline.chart(self, from: Cycle, until: Cycle) -> Text {
+  require from <= until
+
+  end = min(until, @cycles)
+  var ruler = ""
+  for cycle in from..end {
+    if cycle % 10 == 0 and ruler.size <= cycle - from {
+      ruler = "{ruler.pad_end(cycle - from)}{cycle} "
+    }
+  }
+
+  var lines: List<List<Text>> = [["cycle", ruler.trim_end()]]
+  for row in 0..@design.rows {
+    for column in 0..@design.columns {
+      var symbols = ""
+      for cycle in from..end { symbols.push_char(@activity(row, column, cycle).symbol) }
+      lines.push(["{row},{column}", symbols])
+    }
+  }
+
+  unicode.format_table(lines, [:left, :left])
+}
+
+// The grid on each cycle, side by side. It stops early if the program does.
+pub fn Timeline.film(self, from: Cycle, until: Cycle) -> Text {
+  require from <= until
+
+  var lines = List.filled(@design.rows + 1, List<Text>())
+  for cycle in from..min(until, @cycles) {
+    lines[0].push("{cycle}")
+    for row in 0..@design.rows {
+      var symbols = ""
+      for column in 0..@design.columns { symbols.push_char(@activity(row, column, cycle).symbol) }
+      lines[row + 1].push(symbols)
+    }
+  }
+
+  if lines[0].is_empty() { return "" }
+  unicode.format_table(lines, List.filled(lines[0].size, unicode.Align.left))
+}
