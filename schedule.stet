@@ -42,6 +42,49 @@ pub type Schedule {
   sums_arrived: List<Cycle>,
   accumulator_free: List<Cycle>,
 }
+  claim @bank_free.size == @design.weight_banks
+  claim @sums_arrived.size == @design.accumulators
+    and @accumulator_free.size == @design.accumulators
+  claim every step in @steps { @is_covered(step) }
+  claim every later in 0..@steps.size {
+    every earlier in 0..later { is_safe_order(@design, @steps[earlier], @steps[later]) }
+  }
+
+// Whether a later instruction of a program waits long enough for an earlier one.
+spec fn is_safe_order(design: Design, earlier: Step, later: Step) -> Bool {
+  match (earlier, later) {
+    (:load(a), :load(b)) => b.start >= a.start + design.rows
+    (:pass(a), :pass(b)) => b.start >= a.start + a.height
+    (:store(a), :store(b)) => b.start >= a.start + a.height
+    (:load(a), :pass(b)) => b.start >= a.start + design.rows
+    (:pass(a), :load(b)) => a.bank != b.bank or b.start >= a.start + a.height + design.columns - 1
+    (:pass(a), :store(b)) => a.accumulator != b.accumulator
+      or b.start >= a.start + a.height + design.columns - 1 + design.rows
+    (:store(a), :pass(b)) => a.accumulator != b.accumulator or b.start >= a.start + a.height
+    (:load(_), :store(_)) | (:store(_), :load(_)) => true
+  }
+}
+
+// Whether each part that a step uses is marked as busy until the step is done with it.
+spec fn Schedule.is_covered(self, step: Step) -> Bool {
+  match step {
+    :load(load) => @loader_free >= load.start + @design.rows
+    :pass(pass) => {
+      end = pass.start + pass.height
+      pass.bank < @bank_free.size
+        and pass.accumulator < @sums_arrived.size
+        and @feeder_free >= end
+        and @bank_free[pass.bank] >= end + @design.columns - 1
+        and @sums_arrived[pass.accumulator] >= end + @design.columns - 1 + @design.rows
+    }
+    :store(store) => {
+      end = store.start + store.height
+      store.accumulator < @accumulator_free.size
+        and @storer_free >= end
+        and @accumulator_free[store.accumulator] >= end
+    }
+  }
+}
 
 internal fn Schedule.new(design: Design) -> Schedule {
   Schedule {
