@@ -3,7 +3,7 @@
 // A program may visit the tiles in any order, but an instruction that would spoil the product is
 // refused. So every complete program for the same matrices gives the same answer.
 import ./design { Design, Shape, Tiling }
-import ./schedule { Load, Schedule, Tile }
+import ./schedule { Load, Schedule, Step, Tile }
 
 // An accumulator's tile, and which depth tiles have been added to it.
 type Partial { tile: Tile, is_added: List<Bool> }
@@ -13,6 +13,35 @@ pub type Program {
   pub readonly schedule: Schedule,
   partials: List<Partial?>,
   begun: Set<Tile>,
+}
+  claim every accumulator, slot in @partials {
+    if slot is some(partial) {
+      partial.is_added.size == @tiling.depth.tiles()
+        and every depth_tile, is_added in partial.is_added {
+          if is_added {
+            has_pass(@schedule.steps, @schedule.steps.size, accumulator, partial.tile, depth_tile)
+          }
+        }
+    }
+  }
+
+  // Every store comes after all of its tile's contributions.
+  claim every at, step in @schedule.steps {
+    if step is :store(store) {
+      every depth_tile in 0..@tiling.depth.tiles() {
+        has_pass(@schedule.steps, at, store.accumulator, store.tile, depth_tile)
+      }
+    }
+  }
+
+// Whether one of the first `count` steps adds that depth tile's contribution to the accumulator.
+spec fn has_pass(steps: [Step], count: Int, accumulator: Int, tile: Tile, depth_tile: Int) -> Bool {
+  any at in 0..min(count, steps.size) {
+    steps[at] is :pass(pass)
+      and pass.accumulator == accumulator
+      and pass.tile == tile
+      and pass.depth_tile == depth_tile
+  }
 }
 
 pub type Refusal =
@@ -53,6 +82,8 @@ pub fn Program.new(design: Design, shape: Shape) -> Program {
 
 // Loads a tile of the right matrix into the grid, as the weights for the instructions that follow.
 pub fn Program.load(edit self, depth_tile: Int, column_tile: Int) fails Refusal {
+  claim if fails { identical(self, old self) }
+
   if not (@tiling.depth.has(depth_tile) and @tiling.columns.has(column_tile)) {
     fail :no_such_weights(depth_tile, column_tile)
   }
@@ -63,6 +94,8 @@ pub fn Program.load(edit self, depth_tile: Int, column_tile: Int) fails Refusal 
 // Streams a tile of the left matrix past the weights, to begin a tile of the product in an empty
 // accumulator.
 pub fn Program.multiply(edit self, row_tile: Int, accumulator: Int) fails Refusal {
+  claim if fails { identical(self, old self) }
+
   weights = @weights_for(row_tile)
   tile = Tile { row: row_tile, column: weights.column_tile }
   if @partial_in(accumulator) is some(partial) { fail :accumulator_holds(partial.tile) }
@@ -77,6 +110,8 @@ pub fn Program.multiply(edit self, row_tile: Int, accumulator: Int) fails Refusa
 
 // Streams a tile of the left matrix past the weights, and adds the sums to a tile that's begun.
 pub fn Program.accumulate(edit self, row_tile: Int, accumulator: Int) fails Refusal {
+  claim if fails { identical(self, old self) }
+
   weights = @weights_for(row_tile)
   tile = Tile { row: row_tile, column: weights.column_tile }
   edit slot = @partials.get(accumulator) else fail :no_such_accumulator(accumulator)
@@ -90,6 +125,8 @@ pub fn Program.accumulate(edit self, row_tile: Int, accumulator: Int) fails Refu
 
 // Copies a finished tile to the product, and empties its accumulator.
 pub fn Program.store(edit self, accumulator: Int) fails Refusal {
+  claim if fails { identical(self, old self) }
+
   partial = @partial_in(accumulator) else fail :accumulator_empty
   if partial.is_added.find(false) is some(depth_tile) { fail :contribution_missing(depth_tile) }
 
