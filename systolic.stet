@@ -1,4 +1,7 @@
 // An invented processor that multiplies matrices by marching rows through a grid of multipliers.
+//
+// Choose a Design, and build a Program for it. `run` returns the product, a Timeline says what each
+// cell did on each cycle, and a Simulation shows the numbers moving.
 
 pub module
 
@@ -42,7 +45,12 @@ pub type Activity = timeline.Activity
 pub type Span = timeline.Span
 pub type Tally = timeline.Tally
 
-// Runs a complete program on the matrices.
+// The shape to build a Program for, in order to multiply these matrices.
+pub fn shape_of(left: Matrix<i8>, right: Matrix<i8>) -> Shape fails RunError {
+  product.shape_of(left, right)
+}
+
+// Runs a complete program on matrices of its shape.
 pub fn run(instructions: Program, left: Matrix<i8>, right: Matrix<i8>) -> Product fails RunError {
   fast.run(instructions, left, right)
 }
