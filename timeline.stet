@@ -13,7 +13,7 @@ import ./schedule { Cycle }
 pub table Activity | symbol: Char | meaning: Str {
   working          | '#'          | "multiplying two real numbers"
   padding          | 'o'          | "multiplying zeros beyond a matrix's edge"
-  filling          | '>'          | "waiting for rows that are on their way in"
+  filling          | '>'          | "waiting for the first row to reach it"
   draining         | '.'          | "waiting for earlier rows to get out"
   loading          | 'w'          | "waiting for weights to shift in"
   storing          | 's'          | "waiting for a tile to be stored"
@@ -35,6 +35,10 @@ pub fn Tally.waiting(self) -> Int { @total() - @of(:working) - @of(:padding) }
 
 fn Tally.add(edit self, activity: Activity, count: Int) { @counts[Int(activity)] += count }
 
+fn Tally.add_spans(edit self, spans: [Span], cells: Size) {
+  for span in spans { @add(span.activity, cells * (span.until - span.from)) }
+}
+
 // A wait and the pass that ends it, as the top left cell sees them. The last one has no pass.
 data Stretch {
   previous_end: Cycle?,
@@ -47,6 +51,8 @@ data Stretch {
   depth: Size = 0,
   width: Size = 0,
 }
+
+fn Stretch.is_between_passes(self) -> Bool { @previous_end is not none and @height > 0 }
 
 pub type Timeline {
   pub readonly design: Design,
@@ -131,7 +137,7 @@ pub fn Timeline.spans(self, row: Size, column: Size) -> List<Span> {
 
 pub fn Timeline.cell_tally(self, row: Size, column: Size) -> Tally {
   var tally = Tally {}
-  for span in @spans(row, column) { tally.add(span.activity, span.until - span.from) }
+  tally.add_spans(@spans(row, column), 1)
   tally
 }
 
@@ -143,14 +149,14 @@ pub fn Timeline.tally(self) -> Tally {
     real_cells = stretch.depth * stretch.width
     tally.add(:working, stretch.height * real_cells)
     tally.add(:padding, stretch.height * (rows * columns - real_cells))
-    if stretch.previous_end == stretch.start { continue }
+    if stretch.is_between_passes() {
+      tally.add_spans(@waits_in(stretch, 0), rows * columns)
+      continue
+    }
 
-    // The cells on a diagonal all wait alike.
     for diagonal in 0..rows + columns - 1 {
       cells = min(diagonal, rows - 1) - max(diagonal - columns + 1, 0) + 1
-      for span in @waits_in(stretch, diagonal) {
-        tally.add(span.activity, cells * (span.until - span.from))
-      }
+      tally.add_spans(@waits_in(stretch, diagonal), cells)
     }
   }
 
@@ -170,14 +176,15 @@ fn Timeline.spans_in(self, stretch: Stretch, row: Size, column: Size) -> [Span; 
   [waits[0], waits[1], waits[2], waits[3], Span { activity, from, until: from + stretch.height }]
 }
 
-// The causes of a wait end at the same time for the whole grid. A cell gets the part of each that
-// falls between its own two passes.
+// A gap between two passes marches through the grid as rows do, and keeps the cause that held the
+// feeder up. Before the first pass and after the last, a cause ends for every cell at once.
 fn Timeline.waits_in(self, stretch: Stretch, diagonal: Size) -> [Span; 4] {
   from = if stretch.previous_end is some(end) { end + diagonal } else { 0 }
   until = min(stretch.start + diagonal, @cycles)
-  drained = max(stretch.drained, from)
-  loaded = max(stretch.loaded, from)
-  started = max(stretch.start, from)
+  delay = if stretch.is_between_passes() { diagonal } else { 0 }
+  drained = max(stretch.drained + delay, from)
+  loaded = max(stretch.loaded + delay, from)
+  started = max(stretch.start + delay, from)
   [
     Span { activity: :draining, from, until: drained },
     Span { activity: :loading, from: drained, until: loaded },

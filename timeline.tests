@@ -8,18 +8,18 @@ fn history(timeline: Timeline, row: Size, column: Size) -> Text {
   text
 }
 
-test "with one bank, the grid drains and fills again for each tile" {
+test "with one bank, the grid drains before each tile's weights load" {
   design = Design { rows: 2, columns: 3, weight_banks: 1 }
   timeline = Timeline.new(Program.plan(design, Shape { rows: 3, depth: 3, columns: 3 }))
   expect history(timeline, 0, 0) == "ww###..ww###....sss"
-  expect history(timeline, 1, 2) == "ww>>>###w>>>ooo.sss"
+  expect history(timeline, 1, 2) == "ww>>>###..wwooo.sss"
 }
 
 test "with one accumulator, the next tile waits for the store" {
   design = Design { rows: 2, columns: 2, tile_height: 2, accumulators: 1 }
   timeline = Timeline.new(Program.plan(design, Shape { rows: 3, depth: 2, columns: 1 }))
   expect history(timeline, 0, 0) == "ww##...ss#...s"
-  expect history(timeline, 1, 1) == "ww>>oo.ss>>o.s"
+  expect history(timeline, 1, 1) == "ww>>oo...sso.s"
 }
 
 test "a program has a timeline before it's complete" {
@@ -31,15 +31,26 @@ test "a program has a timeline before it's complete" {
   expect history(Timeline.new(program), 1, 1) == "ww>>#."
 }
 
-// Whether the thing that a waiting cell is said to be waiting for is really happening.
+test "a single row leaves the grid waiting for weights, and fills it only once" {
+  design = Design { rows: 4, columns: 4 }
+  tally = Timeline.new(Program.plan(design, Shape { rows: 1, depth: 400, columns: 4 })).tally()
+  expect tally.of(:filling) == 48 and tally.of(:loading) > 2 * tally.of(:working)
+}
+
+// Whether the thing that a waiting cell is said to be waiting for was really happening. For a gap
+// between two passes, that's when the gap entered the grid.
 fn is_real_cause(activity: Activity, program: Program, diagonal: Int, cycle: Int) -> Bool {
   design = program.schedule.design
-  program.schedule.steps.any(step => match (activity, step) {
-    (:filling, :pass(pass)) => pass.start <= cycle < pass.start + diagonal
+  steps = program.schedule.steps
+  has_had_rows = steps.any(step => step is :pass(pass) and pass.start + diagonal < cycle)
+  has_rows_coming = steps.any(step => step is :pass(pass) and pass.start + diagonal > cycle)
+  time = if has_had_rows and has_rows_coming { cycle - diagonal } else { cycle }
+  steps.any(step => match (activity, step) {
+    (:filling, :pass(pass)) => not has_had_rows and pass.start <= time
     (:draining, :pass(pass)) =>
-      0 <= cycle - pass.start - pass.height - diagonal < design.rows + design.columns - 1 - diagonal
-    (:loading, :load(load)) => load.start <= cycle < load.start + design.rows
-    (:storing, :store(store)) => store.start <= cycle < store.start + store.height
+      0 <= time - pass.start - pass.height < design.rows + design.columns - 1
+    (:loading, :load(load)) => load.start <= time < load.start + design.rows
+    (:storing, :store(store)) => store.start <= time < store.start + store.height
     else => false
   })
 }
@@ -114,9 +125,9 @@ test "a summary has a line for each activity" {
     17 cycles on a grid of 2x2
     # working   18  26.5%  multiplying two real numbers
     o padding    6   8.8%  multiplying zeros beyond a matrix's edge
-    > filling    8  11.8%  waiting for rows that are on their way in
-    . draining   9  13.2%  waiting for earlier rows to get out
-    w loading   15  22.1%  waiting for weights to shift in
+    > filling    4   5.9%  waiting for the first row to reach it
+    . draining  12  17.6%  waiting for earlier rows to get out
+    w loading   16  23.5%  waiting for weights to shift in
     s storing   12  17.6%  waiting for a tile to be stored
 
     """
@@ -126,9 +137,9 @@ test "a chart has a line for each cell" {
   expect ragged_timeline().chart(1, 1000) == """
     cycle           10
     0,0    w###.ww###...sss
-    0,1    w>###ww>###..sss
-    1,0    w>###ww>ooo..sss
-    1,1    w>>###w>>ooo.sss
+    0,1    w>###.ww###..sss
+    1,0    w>###.wwooo..sss
+    1,1    w>>###.wwooo.sss
 
     """
 }
@@ -136,8 +147,8 @@ test "a chart has a line for each cell" {
 test "a film has a frame for each cycle" {
   expect ragged_timeline().film(7, 12) == """
     7   8   9   10  11
-    ww  #>  ##  ##  .#
-    ww  >>  o>  oo  oo
+    ww  #w  ##  ##  .#
+    w.  ww  ow  oo  oo
 
     """
 }
