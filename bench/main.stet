@@ -1,6 +1,6 @@
 // Times the package on large tables, and checks a sample of each product's entries.
 import random
-import systolic { Design, Matrix, Program, Shape }
+import systolic { Design, Matrix, Program, Shape, Timeline }
 
 fn random_matrix(rows: Size, columns: Size, edit rng: random.Rng) -> Matrix<i8> {
   Matrix<i8>.filled_by(rows, columns, (_, _) => i8(rng.below(256) - 128))
@@ -16,6 +16,8 @@ fn measure(side: systolic.Side, shape: Shape) {
   planned = Clock.monotonic()
   product = systolic.run(program, left, right)
   ran = Clock.monotonic()
+  tally = Timeline.new(program).tally()
+  tallied = Clock.monotonic()
 
   for _ in 0..1000 {
     (row, column) = (rng.below(shape.rows), rng.below(shape.columns))
@@ -24,7 +26,8 @@ fn measure(side: systolic.Side, shape: Shape) {
     if product.matrix.at(row, column) != sum { panic("entry ({row}, {column}) is wrong") }
   }
 
-  Console.print("{shape} on {side}x{side}: plan {planned - start}, run {ran - planned}")
+  Console.print("{shape} on {side}x{side}, {tally.total().with_commas()} cell-cycles")
+  Console.print("  plan {planned - start}, run {ran - planned}, tally {tallied - ran}")
 }
 
 fn main() {
