@@ -12,3 +12,12 @@
 4. Every cycle of every cell is accounted for once, and the account is what the cell really did.
 5. No instruction waits longer than it has to, so the idle time that I see is the design's.
 6. An instruction that's refused leaves my program as it was.
+
+## Other rules
+- A short last tile of rows streams only the rows that it has. Padding comes only from the depth and the columns.
+- A load takes its full time even for a ragged tile, and may be repeated or left unused.
+- Each tile of the product is computed and stored once, and `run` and `Simulation.new` refuse a program that leaves one unstored.
+- If any size is 0, the plan is empty and takes no cycles. With no depth, the product is all zeros.
+- A gap between two streams keeps its cause as it marches through the grid, so a cell may show `loading` some cycles after that load has ended. The grid is only `filling` at the start of a program.
+- When a wait has several causes, its cycles go first to draining, then to loading, then to storing.
+- A simulated cell shows its sum before any wrapping.

@@ -1,0 +1,31 @@
+const design_2x2 = Design { rows: 2, columns: 2, weight_banks: 1 }
+
+test "the README's program by hand is the same as its plan" {
+  left = Matrix<i8>.from_rows([[1, 2, 3], [4, 5, 6], [7, 8, 9]])
+  right = Matrix<i8>.from_rows([[1, 0], [0, 1], [-1, 2]])
+  var by_hand = Program.new(design_2x2, shape_of(left, right))
+  by_hand.load(depth_tile: 0, column_tile: 0)
+  by_hand.multiply(row_tile: 0, accumulator: 0)
+  by_hand.load(depth_tile: 1, column_tile: 0)
+  by_hand.accumulate(row_tile: 0, accumulator: 0)
+  by_hand.store(accumulator: 0)
+  expect by_hand.schedule.steps == Program.plan(design_2x2, shape_of(left, right)).schedule.steps
+  expect run(by_hand, left, right).matrix.entries == [-2, 8, -2, 17, -2, 26]
+}
+
+test "a failure says what's wrong" {
+  planned = Shape { rows: 3, depth: 4, columns: 5 }
+  errors: List<RunError> = [
+    :depths_differ(1, 3),
+    :wrong_shape(planned, Shape { ..planned, rows: 2 }),
+    :tiles_not_stored(2),
+  ]
+  expect errors.map(error => "{error}") == [
+    "the left matrix has 1 column, but the right one has 3 rows",
+    "the program is for 3x4 times 4x5, but the matrices are 2x4 times 4x5",
+    "the program leaves 2 tiles unstored",
+  ]
+
+  uneven = UnevenRow { row: 2, length: 1, expected: 3 }
+  expect "{uneven}" == "row 2 has length 1, but row 0 has length 3"
+}
