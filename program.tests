@@ -69,3 +69,35 @@ test "a refusal says what's wrong" {
     "depth tile 1 isn't in the accumulator yet",
   ]
 }
+
+test "a plan gives its tiles the accumulators in turn" {
+  accumulators = each(1, 2, 3, 7)
+  plan = Program.plan(Design { ..small, accumulators }, Shape { rows: 5, depth: 3, columns: 3 })
+  used = plan.schedule.steps.filter_map(step => if step is :store(store) {
+    Int(store.accumulator)
+  } else {
+    none
+  })
+
+  expect used == List.filled_by(6, tile => tile % accumulators)
+}
+
+// 2,048 passes of 128 rows, after one load of 32 cycles, and before one drain of 63 and one store.
+test "a plan keeps the default grid fed from its first row to its last" {
+  plan = Program.plan(Design {}, Shape { rows: 1024, depth: 256, columns: 1024 })
+  expect plan.schedule.cycles() == 262_367
+}
+
+// A short tile can't hide a load or a store, so the sizes here are whole tiles.
+test "with tall tiles and two of each part, a plan leaves no gap between passes" {
+  design = Design { rows: each(1, 3), columns: each(1, 3), tile_height: 5 }
+  (row_tiles, depth_tiles, column_tiles) = (each(1..4), each(2..4), each(1..4))
+  plan = Program.plan(design, Shape {
+    rows: 5 * row_tiles,
+    depth: design.rows * depth_tiles,
+    columns: design.columns * column_tiles,
+  })
+
+  feeding = 5 * row_tiles * depth_tiles * column_tiles
+  expect plan.schedule.cycles() == design.rows + feeding + (design.rows + design.columns - 1) + 5
+}
