@@ -29,6 +29,74 @@ test "every accepted program gives the ordinary product, cycle by cycle" (case: 
   }
 }
 
+// What the README says that a cell holds, from the matrices and the schedule alone.
+fn expected_cell(
+  program: Program,
+  left: Matrix<i8>,
+  right: Matrix<i8>,
+  row: Size,
+  column: Size,
+  cycle: Int,
+) -> Cell? {
+  design = program.schedule.design
+  for step in program.schedule.steps {
+    :pass(pass) = step else continue
+    row_in_tile = cycle - pass.start - row - column
+    if not 0 <= row_in_tile < pass.height { continue }
+
+    left_row = pass.tile.row * design.tile_height + row_in_tile
+    right_column = pass.tile.column * design.columns + column
+    top = pass.depth_tile * design.rows
+    var cell = Cell { left_row, value: none, weight: none, sum: 0 }
+    for k in top..=top + row {
+      cell.value = left.row(left_row).get(k)
+      cell.weight = if k < right.rows { right.row(k).get(right_column) } else { none }
+      if cell.value is some(value) and cell.weight is some(weight) {
+        cell.sum += i32(value) * i32(weight)
+      }
+    }
+
+    return cell
+  }
+
+  none
+}
+
+test "every cell shows its row, value, weight and sum on every cycle" (case: Case) {
+  (left, right) = (case.left(), case.right())
+  for program in [Program.plan(case.design(), case.shape()), case.random_program()] {
+    var simulation = Simulation.new(program, left, right)
+    expect simulation.cell(0, 0) is none
+    while simulation.step() {
+      cycle = simulation.cycles_run - 1
+      for row in 0..case.grid.0 {
+        for column in 0..case.grid.1 {
+          expect simulation.cell(row, column)
+            == expected_cell(program, left, right, row, column, cycle)
+        }
+      }
+    }
+  }
+}
+
+test "a cell numbers rows through the whole matrix, and shows an accumulate's sum unwrapped" {
+  left = Matrix<i8>.from_rows([[1, 2], [3, 4]])
+  right = Matrix<i8>.from_rows([[10], [100]])
+  design = Design { rows: 1, columns: 1, tile_height: 1, accumulator_bits: 4 }
+  plan = Program.plan(design, Shape { rows: 2, depth: 2, columns: 1 })
+  var simulation = Simulation.new(plan, left, right), seen = List<Cell>()
+  while simulation.step() {
+    if simulation.cell(0, 0) is some(cell) { seen.push(cell) }
+  }
+
+  expect seen == [
+    Cell { left_row: 0, value: 1, weight: 10, sum: 10 },
+    Cell { left_row: 0, value: 2, weight: 100, sum: 200 },
+    Cell { left_row: 1, value: 3, weight: 10, sum: 30 },
+    Cell { left_row: 1, value: 4, weight: 100, sum: 400 },
+  ]
+}
+
 // The product's test only means something if breaking the rules would show in it.
 test "starting a load or a store one cycle early spoils the product" {
   left = random_matrix(3, 4, 1)
