@@ -1,5 +1,6 @@
 import ./design { Shape }
 import ./helpers { Case }
+import ./schedule { Pass }
 import ./simulation { Simulation }
 
 fn history(timeline: Timeline, row: Size, column: Size) -> Text {
@@ -20,6 +21,25 @@ test "with one accumulator, the next tile waits for the store" {
   timeline = Timeline.new(Program.plan(design, Shape { rows: 3, depth: 2, columns: 1 }))
   expect history(timeline, 0, 0) == "ww##...ss#...s"
   expect history(timeline, 1, 1) == "ww>>oo...sso.s"
+}
+
+// The third pass needs both the bank's next weights and its accumulator's store.
+test "a wait for both a load and a store goes to the load first" {
+  design = Design { rows: 1, columns: 1, tile_height: 2, weight_banks: 1, accumulators: 2 }
+  timeline = Timeline.new(Program.plan(design, Shape { rows: 3, depth: 1, columns: 2 }))
+  expect history(timeline, 0, 0) == "w###ws###.ss"
+}
+
+test "a wait with all three causes goes to draining, then to loading, then to storing" {
+  design = Design { rows: 2, columns: 2, tile_height: 3, weight_banks: 1, accumulators: 1 }
+  var program = Program.new(design, Shape { rows: 3, depth: 2, columns: 4 })
+  program.load(0, 0)
+  program.multiply(0, 0)
+  program.store(0)
+  program.load(0, 0)
+  program.load(0, 1)
+  program.multiply(0, 0)
+  expect history(Timeline.new(program), 0, 0) == "ww###...wws###..."
 }
 
 test "a program has a timeline before it's complete" {
@@ -80,6 +100,83 @@ test "the timeline says what each simulated cell did" (case: Case, is_planned: B
   }
 
   expect simulation.cycles_run == timeline.cycles
+}
+
+// A load or a store. It's held if its unit stood idle just before it, which only rows can cause.
+data Job { start: Int, end: Int, is_held: Bool }
+
+fn add_job(edit jobs: List<Job>, start: Int, cycles: Int) {
+  unit_free = jobs.last()?.end else 0
+  jobs.push(Job { start, end: start + cycles, is_held: start > unit_free })
+}
+
+// Every reason that a cell has to wait on this cycle, in the order that NOTES.md gives them.
+fn causes(program: Program, diagonal: Int, cycle: Int) -> List<Activity> {
+  design = program.schedule.design
+  var loads = List<Job>(), stores = List<Job>(), store_accumulators = List<Size>()
+  var previous: Pass? = none, next: Pass? = none
+  for step in program.schedule.steps {
+    match step {
+      :load(load) => add_job(edit loads, load.start, design.rows)
+      :store(store) => {
+        add_job(edit stores, store.start, store.height)
+        store_accumulators.push(store.accumulator)
+      }
+      :pass(pass) => {
+        if pass.start + diagonal > cycle {
+          next = pass
+          break
+        }
+
+        previous = pass
+      }
+    }
+  }
+
+  var found = List<Activity>()
+  time = if previous is not none and next is not none { cycle - diagonal } else { cycle }
+  if next is some(pass) {
+    // A pass waits for its accumulator's last store, and so for the stores ahead of that.
+    stores.truncate(
+      (store_accumulators.find_last_where(each => each == pass.accumulator) else -1) + 1
+    )
+    if (loads + stores).any(job => job.is_held and time < job.start) { found.push(:draining) }
+  } else if previous is some(pass) {
+    if time < pass.start + pass.height + design.rows + design.columns - 1 { found.push(:draining) }
+  }
+
+  if loads.any(job => time < job.end) { found.push(:loading) }
+  if stores.any(job => time < job.end) { found.push(:storing) }
+  if next is some(pass) and pass.start <= time { found.push(:filling) }
+  found
+}
+
+fn expect_first_causes(program: Program) {
+  timeline = Timeline.new(program)
+  (rows, columns) = (timeline.design.rows, timeline.design.columns)
+  for (row, column) in [(0, 0), (rows - 1, 0), (rows - 1, columns - 1)] {
+    for cycle in 0..timeline.cycles {
+      activity = timeline.activity(row, column, cycle)
+      if activity is :working | :padding { continue }
+      expect causes(program, row + column, cycle).first() == activity
+    }
+  }
+}
+
+test "each wait in a random program goes to the first of its causes" (case: Case) {
+  expect_first_causes(case.random_program())
+}
+
+test "each wait in a small plan goes to the first of its causes" {
+  design = Design {
+    rows: each(1, 3),
+    columns: each(1, 2),
+    tile_height: each(1, 2, 4),
+    weight_banks: each(1, 2),
+    accumulators: each(1, 2, 3),
+  }
+
+  expect_first_causes(Program.plan(design, Shape { rows: 5, depth: each(1, 4), columns: 3 }))
 }
 
 test "spans and tallies count each cycle of each cell once" (case: Case, is_planned: Bool) {
