@@ -1,7 +1,18 @@
-// The rules about timing, in terms of single cells and cycles. They hold for every Program, and
-// `earlier` and `later` are any two of its instructions, in the order that they were written.
+// The rules about tiles and timing, in terms of single entries, cells and cycles. They hold for
+// every Program, and `earlier` and `later` are any two of its instructions, in the order that they
+// were written.
+import ./design { Axis }
 import ./program { Program }
 import ./schedule { Load, Pass }
+
+spec fn covers(axis: Axis, tile: Size, index: Int) -> Bool {
+  axis.has(tile) and axis.first(tile) <= index < axis.first(tile) + axis.length(tile)
+}
+
+// Each index along an axis is in exactly one tile, and no tile reaches past the edge.
+pub proof fn tiles_cover_an_axis_exactly(axis: Axis, tile: Size, index: Size) {
+  claim covers(axis, tile, index) == (index < axis.size and tile == index / axis.step)
+}
 
 // The cycle on which a pass's row is in a cell. The row below the grid is the accumulator.
 spec fn visit(pass: Pass, left_row: Int, row: Int, column: Int) -> Int {
