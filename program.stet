@@ -3,7 +3,8 @@
 // A program may visit the tiles in any order, but an instruction that would spoil the product is
 // refused. So every complete program for the same matrices gives the same answer.
 import ./design { Design, Shape, Tiling }
-import ./schedule { Load, Schedule, Step, Tile }
+import ./rules { held_in, is_whole, keeps_the_rules, last_load, times_added }
+import ./schedule { Load, Pass, Schedule, Step, Tile }
 
 // An accumulator's tile, and which depth tiles have been added to it.
 type Partial { tile: Tile, is_added: List<Bool> }
@@ -14,6 +15,21 @@ pub type Program {
   partials: List<Partial?>,
   begun: Set<Tile>,
 }
+  claim keeps_the_rules(@tiling, @schedule.steps)
+
+  // The tiles are the size of the hardware.
+  claim @tiling == @schedule.design.tiling(@tiling.shape())
+
+  // What the calls check against is what the steps have really done.
+  claim @schedule.latest_load == last_load(@schedule.steps)
+  claim if @schedule.latest_load is some(load) {
+    @tiling.depth.has(load.depth_tile) and @tiling.columns.has(load.column_tile)
+  }
+  claim @partials.size == @schedule.design.accumulators
+  claim every accumulator, slot in @partials {
+    describes(@tiling, slot, held_in(@schedule.steps, accumulator))
+  }
+
   claim every accumulator, slot in @partials {
     if slot is some(partial) {
       partial.is_added.size == @tiling.depth.tiles()
@@ -33,6 +49,19 @@ pub type Program {
       }
     }
   }
+
+spec fn describes(tiling: Tiling, slot: Partial?, held: [Pass]) -> Bool {
+  partial = slot else return held.size == 0
+  held.size > 0
+    and (every pass in held {
+      pass.tile == partial.tile
+        and is_whole(tiling, pass.tile, pass.height)
+        and tiling.depth.has(pass.depth_tile)
+    })
+    and every depth_tile, is_added in partial.is_added {
+      times_added(held, depth_tile) == Int(is_added)
+    }
+}
 
 // Whether one of the first `count` steps adds that depth tile's contribution to the accumulator.
 spec fn has_pass(steps: [Step], count: Int, accumulator: Int, tile: Tile, depth_tile: Int) -> Bool {

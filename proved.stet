@@ -3,7 +3,8 @@
 // were written.
 import ./design { Axis }
 import ./program { Program }
-import ./schedule { Load, Pass }
+import ./rules { each_step_keeps_the_rules, held_in, last_load, times_added }
+import ./schedule { Load, Pass, Step }
 
 spec fn covers(axis: Axis, tile: Size, index: Int) -> Bool {
   axis.has(tile) and axis.first(tile) <= index < axis.first(tile) + axis.length(tile)
@@ -50,6 +51,77 @@ pub proof fn no_row_meets_half_loaded_weights(program: Program, earlier: Size, l
   claim if steps[earlier] is :load(load) and steps[later] is :pass(pass) {
     first_change(load, program.schedule.design.rows - 1) < visit(pass, 0, 0, 0)
   }
+}
+
+// Where the latest load is among the first `count` steps, or -1 if there's none.
+spec fn last_load_at(steps: [Step], count: Int) -> Int {
+  require 0 <= count <= steps.size
+
+  claim -1 <= result < count
+  claim every at in result + 1..count { steps[at] is not :load(_) }
+  claim if last_load(steps[..count]) is some(load) { result >= 0 and steps[result] == :load(load) }
+
+  if count == 0 or steps[count - 1] is :load(_) {
+    count - 1
+  } else {
+    last_load_at(steps, count - 1)
+  }
+}
+
+// When a row is in a cell, the pass's bank holds the tile that the pass needs. A load of that tile
+// has finished, and any other load of the bank either ended before that one or hasn't got there.
+pub proof fn a_row_meets_the_weights_of_its_own_tile(
+  program: Program,
+  at: Size,
+  left_row: Size,
+  row: Size,
+  column: Size,
+) {
+  spec steps = program.schedule.steps
+  spec design = program.schedule.design
+
+  require at < steps.size, column < design.columns
+
+  spec source = last_load_at(steps, at)
+
+  claim if steps[at] is :pass(pass) and left_row < pass.height {
+    source >= 0
+      and steps[source] is :load(load)
+      and load.bank == pass.bank
+      and load.depth_tile == pass.depth_tile
+      and load.column_tile == pass.tile.column
+      and load.start + design.rows <= pass.start
+      and every other_at, step in steps {
+        if other_at != source and step is :load(other) and other.bank == pass.bank {
+          other.start + design.rows <= load.start
+            or visit(pass, left_row, row, column) < first_change(other, row)
+        }
+      }
+  }
+
+  each_step_keeps_the_rules(program.tiling, steps, at)
+}
+
+// What a store copies out is each of its tile's contributions exactly once, over all of the tile's
+// rows, and nothing else. `held_in` counts from the accumulator's last multiply.
+pub proof fn a_stored_tile_got_each_contribution_once(program: Program, at: Size) {
+  spec steps = program.schedule.steps
+  spec tiling = program.tiling
+
+  require at < steps.size
+
+  claim if steps[at] is :store(store) {
+    held = held_in(steps[..at], store.accumulator)
+    store.height == tiling.rows.length(store.tile.row)
+      and (every depth_tile in 0..tiling.depth.tiles() { times_added(held, depth_tile) == 1 })
+      and every pass in held {
+        pass.tile == store.tile
+          and pass.height == store.height
+          and tiling.depth.has(pass.depth_tile)
+      }
+  }
+
+  each_step_keeps_the_rules(tiling, steps, at)
 }
 
 pub proof fn a_store_waits_for_every_sum(
