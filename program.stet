@@ -3,7 +3,7 @@
 // A program may visit the tiles in any order, but an instruction that would spoil the product is
 // refused. So every complete program for the same matrices gives the same answer.
 import ./design { Design, Shape, Tiling }
-import ./rules { held_in, is_whole, keeps_the_rules, last_load, times_added }
+import ./rules { held_in, is_whole, keeps_the_rules, last_load, stored_tiles, times_added }
 import ./schedule { Load, Pass, Schedule, Step, Tile }
 
 // An accumulator's tile, and which depth tiles have been added to it.
@@ -28,6 +28,18 @@ pub type Program {
   claim @partials.size == @schedule.design.accumulators
   claim every accumulator, slot in @partials {
     describes(@tiling, slot, held_in(@schedule.steps, accumulator))
+  }
+
+  // A tile that's begun is either stored or in one accumulator.
+  claim @begun.size
+    == stored_tiles(@schedule.steps).size + @partials.count(slot => slot is not none)
+  claim every tile in stored_tiles(@schedule.steps) { @begun.has(tile) }
+  claim every accumulator, slot in @partials {
+    if slot is some(partial) {
+      @begun.has(partial.tile)
+        and not stored_tiles(@schedule.steps).has(partial.tile)
+        and every other in 0..accumulator { @partials[other]?.tile != partial.tile }
+    }
   }
 
   claim every accumulator, slot in @partials {
@@ -167,6 +179,13 @@ pub fn Program.store(edit self, accumulator: Int) fails Refusal {
 // How many tiles of the product have yet to be stored. With no depth there's nothing to add up,
 // and the product is the zeros that it starts as.
 pub fn Program.tiles_left(self) -> Size {
+  claim result
+    == if @tiling.depth.size == 0 {
+      0
+    } else {
+      @tiling.rows.tiles() * @tiling.columns.tiles() - stored_tiles(@schedule.steps).size
+    }
+
   if @tiling.depth.size == 0 { return 0 }
   stored = @begun.size - @partials.count(partial => partial is not none)
   @tiling.rows.tiles() * @tiling.columns.tiles() - stored

@@ -1,6 +1,7 @@
 // What a list of instructions does to the banks and the accumulators, and which instruction may
 // come next. It's all for proofs: Program claims to keep these rules, and `run` relies on them.
 import ./design { Tiling }
+import ./layout { place, place_is_inside }
 import ./schedule { Load, Pass, Step, Store, Tile }
 
 internal spec fn last_load(steps: [Step]) -> Load? {
@@ -22,6 +23,12 @@ internal spec fn held_in(steps: [Step], accumulator: Int) -> [Pass] {
     :store(store) if store.accumulator == accumulator => []
     else => held
   }
+}
+
+internal spec fn stored_tiles(steps: [Step]) -> [Tile] {
+  last = steps.last() else return []
+  stored = stored_tiles(steps[..steps.size - 1])
+  if last is :store(store) { stored + [store.tile] } else { stored }
 }
 
 internal spec fn times_added(passes: [Pass], depth_tile: Int) -> Int {
@@ -49,11 +56,13 @@ internal spec fn may_pass(tiling: Tiling, before: [Step], pass: Pass) -> Bool {
     and every other in held { other.tile == pass.tile and other.height == pass.height }
 }
 
-// A store's accumulator holds each of its tile's contributions once, and nothing else.
+// A store is its tile's first, and its accumulator holds each of the tile's contributions once, and
+// nothing else.
 internal spec fn may_store(tiling: Tiling, before: [Step], store: Store) -> Bool {
   held = held_in(before, store.accumulator)
   held.size > 0
     and is_whole(tiling, store.tile, store.height)
+    and not stored_tiles(before).has(store.tile)
     and (every depth_tile in 0..tiling.depth.tiles() { times_added(held, depth_tile) == 1 })
     and every pass in held {
       pass.tile == store.tile and pass.height == store.height and tiling.depth.has(pass.depth_tile)
@@ -81,5 +90,42 @@ internal proof fn each_step_keeps_the_rules(tiling: Tiling, steps: [Step], at: I
 
   if at < steps.size - 1 {
     each_step_keeps_the_rules(tiling, steps[..steps.size - 1], at)
+  }
+}
+
+proof fn no_tile_is_stored_twice(tiling: Tiling, steps: [Step]) {
+  require keeps_the_rules(tiling, steps)
+
+  spec stored = stored_tiles(steps)
+
+  claim stored.all_distinct(tile => tile)
+  claim every tile in stored {
+    tiling.rows.has(tile.row) and tiling.columns.has(tile.column)
+  }
+
+  if steps.size > 0 { no_tile_is_stored_twice(tiling, steps[..steps.size - 1]) }
+}
+
+// Since no tile is stored twice, counting the stores shows whether one is missing.
+internal proof fn enough_stores_miss_no_tile(tiling: Tiling, steps: [Step], tile: Tile) {
+  spec stored = stored_tiles(steps)
+  spec across = tiling.columns.tiles()
+
+  require keeps_the_rules(tiling, steps), stored.size == tiling.rows.tiles() * across
+  require tiling.rows.has(tile.row), tiling.columns.has(tile.column)
+
+  claim stored.has(tile)
+
+  no_tile_is_stored_twice(tiling, steps)
+  prove every each in stored { 0 <= place(each.row, each.column, across) < stored.size } by {
+    place_is_inside(each.row, each.column, tiling.rows.tiles(), across)
+  }
+
+  pigeonhole_in_range(stored, each => place(each.row, each.column, across), 0, stored.size)
+  place_is_inside(tile.row, tile.column, tiling.rows.tiles(), across)
+  spec wanted = place(tile.row, tile.column, across)
+  prove any each in stored { place(each.row, each.column, across) == wanted }
+  prove every each in stored {
+    if place(each.row, each.column, across) == wanted { each == tile }
   }
 }
