@@ -42,6 +42,11 @@ pub fn Axis.tiles(self) -> Size { @size.ceil_div(@step) }
 
 pub fn Axis.has(self, tile: Int) -> Bool { 0 <= tile < @tiles() }
 
+// Where a tile starts and ends, for claims.
+internal spec fn Axis.start(self, tile: Int) -> Int { tile * @step }
+
+internal spec fn Axis.end(self, tile: Int) -> Int { min(@start(tile) + @step, @size) }
+
 pub fn Axis.first(self, tile: Size) -> Size { tile * @step }
 
 pub fn Axis.length(self, tile: Size) -> Count {

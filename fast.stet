@@ -2,24 +2,13 @@
 //
 // The schedule only overlaps instructions that can't affect each other, so running each to its end
 // in the order written gives the same product as moving every value through the grid.
-import ./design { Axis, Tiling }
-import ./layout { item_at, neighbors, place, row_of }
+import ./layout { item_at, neighbors, row_of }
 import ./matrix { Matrix }
+import ./packing {
+  WeightPairs, Wide, lanes, pack_left, pack_weights, packed_weight, strip, vectors,
+}
 import ./product { Output, Product, RunError }
 import ./program { Program }
-import ./schedule { Load }
-
-// The inner loop keeps the sums for a strip of columns in registers. It takes two steps of depth
-// at a time, since one instruction multiplies pairs of i16s and adds each pair's products.
-const lanes = 16
-const vectors = 2
-const strip = lanes * vectors
-
-// An i8, widened for that instruction.
-type Wide = i16 where -128 <= it <= 127
-
-// A strip's weights for two steps of depth, with the two for each column side by side.
-type WeightPairs = [[Wide; 2 * lanes]; vectors]
 
 pub fn run(program: Program, left: Matrix<i8>, right: Matrix<i8>) -> Product fails RunError {
   var output = Output.new(program, left, right)
@@ -61,71 +50,6 @@ pub fn run(program: Program, left: Matrix<i8>, right: Matrix<i8>) -> Product fai
   }
 
   output.into_product()
-}
-
-// Returns the rows of each depth tile, one after another, and each padded to an even length.
-simd fn pack_left(left: Matrix<i8>, depth: Axis) -> List<List<Wide>> {
-  var tiles = List<List<Wide>>()
-  for tile in 0..depth.tiles() {
-    first = depth.first(tile)
-    length = depth.length(tile)
-    padded = length.round_up(2)
-    var values = List<Wide>.filled(left.rows * padded, 0)
-    for row in 0..left.rows {
-      edit packed = values[row * padded..row * padded + length]
-      for at, value in left.row(row)[first..first + length] { packed[at] = value }
-    }
-
-    tiles.push(values)
-  }
-
-  tiles
-}
-
-// Lays out a tile of weights a strip at a time, padded with zeros.
-simd fn pack_weights(
-  right: Matrix<i8>,
-  tiling: Tiling,
-  load: Load,
-  edit weights: List<WeightPairs>,
-) {
-  first_row = tiling.depth.first(load.depth_tile)
-  end_row = first_row + tiling.depth.length(load.depth_tile)
-  first_column = tiling.columns.first(load.column_tile)
-  end_column = first_column + tiling.columns.length(load.column_tile)
-  weights.clear()
-  for from in first_column..end_column by strip {
-    until = min(from + strip, end_column)
-    for row in first_row..end_row by 2 {
-      upper = padded_strip(right.row(row)[from..until])
-      lower = if row + 1 < end_row {
-        padded_strip(right.row(row + 1)[from..until])
-      } else {
-        [i8(0); strip]
-      }
-
-      var pairs: WeightPairs = [[0; 2 * lanes]; vectors]
-      for vector in 0..vectors {
-        for lane in 0..lanes {
-          pairs[vector][2 * lane] = upper[vector * lanes + lane]
-          pairs[vector][2 * lane + 1] = lower[vector * lanes + lane]
-        }
-      }
-
-      weights.push(pairs)
-    }
-  }
-}
-
-inline fn padded_strip(weights: [i8]) -> [i8; strip] {
-  var padded = [i8(0); strip]
-  if weights.size == strip {
-    for at in 0..strip { padded[at] = weights[at] }
-  } else {
-    padded[..weights.size].copy_from(weights)
-  }
-
-  padded
 }
 
 // Multiplies rows of `2 * pair_count` values by the weights, and adds to rows of `stride` sums.
@@ -257,13 +181,6 @@ inline fn add_strip(values: [Wide], weights: [WeightPairs], edit sums: [Int]) {
 const max_pairs = 32_768
 
 spec fn has_room(sum: Int) -> Bool { -(1 << 62) <= sum <= 1 << 62 }
-
-// A strip's weight for one of its columns, at the upper (0) or the lower (1) step of a pair.
-spec fn packed_weight(pairs: WeightPairs, column: Int, half: Int) -> Int {
-  require 0 <= column < strip, 0 <= half <= 1
-
-  pairs[column / lanes][2 * (column % lanes) + half]
-}
 
 // The first `count` pairs of values, times the weights of one of a strip's columns.
 spec fn packed_dot(values: [Wide], weights: [WeightPairs], column: Int, count: Int) -> Int {

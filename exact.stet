@@ -1,0 +1,25 @@
+// Ordinary integer multiplication, as claims state it. Its arithmetic never overflows.
+import ./layout { place }
+import ./matrix { Matrix }
+
+// An entry, or 0 beyond the matrix's edge.
+internal spec fn entry(matrix: Matrix<i8>, row: Int, column: Int) -> Int {
+  opaque
+
+  claim -128 <= result <= 127
+
+  if not (0 <= row < matrix.rows and 0 <= column < matrix.columns) { return 0 }
+  matrix.entries[row * matrix.columns + column]
+}
+
+// Part of a matrix.
+internal spec data Block { first_row: Int, first_column: Int, rows: Int, columns: Int }
+
+// An entry of a block, counted from its corner, or 0 beyond the block's edge.
+internal spec fn entry_in(matrix: Matrix<i8>, block: Block, row: Int, column: Int) -> Int {
+  if row < block.rows and column < block.columns {
+    entry(matrix, block.first_row + row, block.first_column + column)
+  } else {
+    0
+  }
+}
