@@ -18,12 +18,27 @@ pub data Design {
   accumulator_bits: Bits = 32,
 }
 
+internal spec fn fits(sum: Int, bits: Bits) -> Bool {
+  opaque
+
+  claim if sum == 0 { result }
+
+  -(1 << bits) <= 2 * sum < 1 << bits
+}
+
+// Whether `held` fits the accumulator and has the same low bits as `sum`.
+internal spec fn wraps_to(sum: Int, held: Int, bits: Bits) -> Bool {
+  opaque
+
+  claim if sum == held { result == fits(sum, bits) }
+
+  fits(held, bits) and (sum - held) % (1 << bits) == 0
+}
+
 // What an accumulator holds when the exact sum is `sum`: its low bits, in two's complement.
 internal fn wrap(sum: Int, bits: Bits) -> Int {
-  spec turn = i128(1) << bits
-
-  claim -turn <= 2 * result < turn
-  claim (sum - result) % turn == 0
+  claim wraps_to(sum, result, bits)
+  claim (result == sum) == fits(sum, bits)
 
   (sum <<% (64 - bits)) >> (64 - bits)
 }
