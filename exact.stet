@@ -23,3 +23,21 @@ internal spec fn entry_in(matrix: Matrix<i8>, block: Block, row: Int, column: In
     0
   }
 }
+
+// The part of the product's entry at (row, column) that comes from the depths `from..until`.
+internal spec fn dot(
+  left: Matrix<i8>,
+  right: Matrix<i8>,
+  row: Int,
+  column: Int,
+  from: Int,
+  until: Int,
+) -> Int {
+  decreases until - from
+
+  claim -16_384 * max(until - from, 0) <= result <= 16_384 * max(until - from, 0)
+
+  if until <= from { return 0 }
+  k = until - 1
+  dot(left, right, row, column, from, k) + entry(left, row, k) * entry(right, k, column)
+}

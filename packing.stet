@@ -173,7 +173,7 @@ internal spec fn right_block(tiling: Tiling, load: Load) -> Block {
   }
 }
 
-spec fn value_at(values: [Wide], row: Int, column: Int, width: Int) -> Int {
+internal spec fn value_at(values: [Wide], row: Int, column: Int, width: Int) -> Int {
   values.get(place(row, column, width)) else 0
 }
 
@@ -186,7 +186,7 @@ internal spec fn holds_values(values: [Wide], left: Matrix<i8>, block: Block) ->
   }
 }
 
-spec fn holds_pairs(
+internal spec fn holds_pairs(
   pairs: WeightPairs,
   right: Matrix<i8>,
   block: Block,
