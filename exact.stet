@@ -41,3 +41,20 @@ internal spec fn dot(
   k = until - 1
   dot(left, right, row, column, from, k) + entry(left, row, k) * entry(right, k, column)
 }
+
+internal proof fn dot_splits(
+  left: Matrix<i8>,
+  right: Matrix<i8>,
+  row: Int,
+  column: Int,
+  middle: Int,
+  until: Int,
+) {
+  require 0 <= middle <= until
+  decreases until - middle
+
+  claim dot(left, right, row, column, 0, until)
+    == dot(left, right, row, column, 0, middle) + dot(left, right, row, column, middle, until)
+
+  if middle < until { dot_splits(left, right, row, column, middle, until - 1) }
+}

@@ -83,7 +83,7 @@ internal simd fn pack_weights(
   load: Load,
   edit weights: List<WeightPairs>,
 ) {
-  spec block = right_block(tiling, load)
+  spec block = right_block(tiling, load.depth_tile, load.column_tile)
 
   claim holds_weights(weights, right, block)
 
@@ -164,12 +164,12 @@ internal spec fn left_block(left: Matrix<i8>, depth: Axis, tile: Int) -> Block {
   }
 }
 
-internal spec fn right_block(tiling: Tiling, load: Load) -> Block {
+internal spec fn right_block(tiling: Tiling, depth_tile: Int, column_tile: Int) -> Block {
   Block {
-    first_row: tiling.depth.start(load.depth_tile),
-    first_column: tiling.columns.start(load.column_tile),
-    rows: tiling.depth.end(load.depth_tile) - tiling.depth.start(load.depth_tile),
-    columns: tiling.columns.end(load.column_tile) - tiling.columns.start(load.column_tile),
+    first_row: tiling.depth.start(depth_tile),
+    first_column: tiling.columns.start(column_tile),
+    rows: tiling.depth.end(depth_tile) - tiling.depth.start(depth_tile),
+    columns: tiling.columns.end(column_tile) - tiling.columns.start(column_tile),
   }
 }
 
