@@ -58,3 +58,15 @@ internal proof fn dot_splits(
 
   if middle < until { dot_splits(left, right, row, column, middle, until - 1) }
 }
+
+// An entry of the ordinary product.
+internal spec fn exact_entry(left: Matrix<i8>, right: Matrix<i8>, row: Int, column: Int) -> Int {
+  dot(left, right, row, column, 0, left.columns)
+}
+
+// All of its entries, a row at a time.
+internal spec fn exact_entries(left: Matrix<i8>, right: Matrix<i8>) -> [Int] {
+  width = max(right.columns, 1)
+  range_list(0, left.rows * right.columns)
+    .map(at => exact_entry(left, right, at / width, at % width))
+}

@@ -1,11 +1,25 @@
 // What goes into a run of a program, and what comes out.
 import ./design { Bits, Shape, fits, wrap, wraps_to }
+import ./exact { exact_entries, exact_entry }
 import ./matrix { Matrix }
 import ./program { Program }
 import ./rules { stored_tiles }
 
 // `wrapped` counts the entries whose exact value didn't fit the accumulator.
 pub data Product { matrix: Matrix<Int>, wrapped: Size }
+
+// The first rule: each entry is the ordinary product's, at the accumulator's width.
+internal spec fn Product.is_exact(self, left: Matrix<i8>, right: Matrix<i8>, bits: Bits) -> Bool {
+  @matrix.rows == left.rows
+    and @matrix.columns == right.columns
+    and @wrapped == misfits(exact_entries(left, right), bits)
+    and every row in 0..left.rows {
+      every column in 0..right.columns {
+        @matrix.entries.get(row * right.columns + column) is some(held)
+          and wraps_to(exact_entry(left, right, row, column), held, bits)
+      }
+    }
+}
 
 pub type RunError =
   | depths_differ(Size, Size)  // The left matrix's columns, and the right one's rows.

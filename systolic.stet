@@ -52,5 +52,10 @@ pub fn shape_of(left: Matrix<i8>, right: Matrix<i8>) -> Shape fails RunError {
 
 // Runs a complete program on matrices of its shape.
 pub fn run(instructions: Program, left: Matrix<i8>, right: Matrix<i8>) -> Product fails RunError {
+  claim succeeds == product.can_run(instructions, left, right)
+  claim if succeeds {
+    result.is_exact(left, right, instructions.schedule.design.accumulator_bits)
+  }
+
   fast.run(instructions, left, right)
 }

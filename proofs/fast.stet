@@ -80,3 +80,99 @@ proof fn Job.a_pass_adds_its_part(
 
   if count > 0 { @a_pass_adds_its_part(held, pass, row, column, count - 1) }
 }
+
+proof fn Job.all_parts_make_the_entry(self, held: [Pass], row: Int, column: Int, count: Int) {
+  require 0 <= count <= @tiling.depth.tiles(),
+    every depth_tile in 0..count { times_added(held, depth_tile) == 1 }
+
+  claim @total(held, row, column, count)
+    == dot(@left, @right, row, column, 0, min(@tiling.depth.start(count), @tiling.depth.size))
+
+  if count > 0 {
+    @all_parts_make_the_entry(held, row, column, count - 1)
+    dot_splits(
+      @left,
+      @right,
+      row,
+      column,
+      @tiling.depth.start(count - 1),
+      @tiling.depth.end(count - 1),
+    )
+  }
+}
+
+// Whether an accumulator has the finished entries of a store's tile.
+spec fn Job.holds_tile(self, sums: [Int], stride: Int, store: Store) -> Bool {
+  first_row = @tiling.rows.start(store.tile.row)
+  first_column = @tiling.columns.start(store.tile.column)
+  width = @tiling.columns.end(store.tile.column) - first_column
+  width <= stride and sums.size == store.height * stride and every row in 0..store.height {
+    every column in 0..width {
+      item_at(sums, row, column, stride)
+        == exact_entry(@left, @right, first_row + row, first_column + column)
+    }
+  }
+}
+
+proof fn Job.all_parts_make_the_tile(self, sums: [Int], stride: Int, store: Store, held: [Pass]) {
+  require @suits(stride), @holds_sums(sums, stride, store.tile, store.height, held)
+  require every depth_tile in 0..@tiling.depth.tiles() { times_added(held, depth_tile) == 1 }
+
+  claim @holds_tile(sums, stride, store)
+
+  spec first_row = @tiling.rows.start(store.tile.row)
+  spec first_column = @tiling.columns.start(store.tile.column)
+  prove every row in 0..store.height {
+    every column in 0..@tiling.columns.end(store.tile.column) - first_column {
+      @sum_in(store.tile, row, column, held)
+        == exact_entry(@left, @right, first_row + row, first_column + column)
+    }
+  } by {
+    @all_parts_make_the_entry(held, first_row + row, first_column + column, @tiling.depth.tiles())
+  }
+}
+
+spec fn Job.tile_of(self, row: Size, column: Size) -> Tile {
+  Tile { row: row / @tiling.rows.step, column: column / @tiling.columns.step }
+}
+
+// Whether the output has these tiles of the product, and zeros everywhere else.
+spec fn Job.has_stored(self, output: Output, stored: [Tile]) -> Bool {
+  output.shape == @tiling.shape()
+    and output.has_right_count()
+    and every row in 0..@tiling.rows.size {
+      every column in 0..@tiling.columns.size {
+        item_at(output.sums, row, column, @tiling.columns.size)
+          == if stored.has(@tile_of(row, column)) {
+            exact_entry(@left, @right, row, column)
+          } else {
+            0
+          }
+      }
+    }
+}
+
+proof fn Job.all_tiles_make_the_product(self, output: Output, steps: [Step]) {
+  spec (rows, columns) = (@tiling.rows.size, @tiling.columns.size)
+
+  require @left.rows == rows, @left.columns == @tiling.depth.size, @right.columns == columns
+  require keeps_the_rules(@tiling, steps), @has_stored(output, stored_tiles(steps))
+  require @tiling.depth.size == 0
+    or stored_tiles(steps).size == @tiling.rows.tiles() * @tiling.columns.tiles()
+
+  claim output.sums == exact_entries(@left, @right)
+
+  prove every row in 0..rows {
+    every column in 0..columns {
+      item_at(output.sums, row, column, columns) == exact_entry(@left, @right, row, column)
+    }
+  } by {
+    if @tiling.depth.size > 0 {
+      enough_stores_miss_no_tile(@tiling, steps, @tile_of(row, column))
+    }
+  }
+
+  prove every at in 0..rows * columns {
+    columns > 0 and place(at / columns, at % columns, columns) == at and at / columns < rows
+  }
+}
