@@ -47,20 +47,70 @@ pub type Schedule {
     and @accumulator_free.size == @design.accumulators
   claim every step in @steps { @is_covered(step) }
   claim every later in 0..@steps.size {
-    every earlier in 0..later { is_safe_order(@design, @steps[earlier], @steps[later]) }
+    every earlier in 0..later {
+      is_safe_start(@design, @steps[earlier], @steps[later], @steps[later].start())
+    }
   }
 
-// Whether a later instruction of a program waits long enough for an earlier one.
-spec fn is_safe_order(design: Design, earlier: Step, later: Step) -> Bool {
+  // No instruction could start a cycle sooner.
+  claim every later, step in @steps {
+    step.start() == 0 or any earlier in 0..later {
+      not is_safe_start(@design, @steps[earlier], step, step.start() - 1)
+    }
+  }
+
+  // No part is marked as busy for longer than some step needs it.
+  claim @loader_free == 0 or any step in @steps {
+    step is :load(load) and @loader_free == load.start + @design.rows
+  }
+  claim @feeder_free == 0 or any step in @steps {
+    step is :pass(pass) and @feeder_free == pass.start + pass.height
+  }
+  claim @storer_free == 0 or any step in @steps {
+    step is :store(store) and @storer_free == store.start + store.height
+  }
+  claim every bank, free in @bank_free {
+    free == 0 or any step in @steps {
+      step is :pass(pass)
+        and pass.bank == bank
+        and free == pass.start + pass.height + @design.columns - 1
+    }
+  }
+  claim every accumulator, arrived in @sums_arrived {
+    arrived == 0 or any step in @steps {
+      step is :pass(pass)
+        and pass.accumulator == accumulator
+        and arrived == pass.start + pass.height + @design.columns - 1 + @design.rows
+    }
+  }
+  claim every accumulator, free in @accumulator_free {
+    free == 0 or any step in @steps {
+      step is :store(store)
+        and store.accumulator == accumulator
+        and free == store.start + store.height
+    }
+  }
+
+spec fn Step.start(self) -> Int {
+  match self {
+    :load(load) => load.start
+    :pass(pass) => pass.start
+    :store(store) => store.start
+  }
+}
+
+// Whether a later instruction of a program waits long enough for an earlier one, if it begins on
+// the cycle `start`.
+spec fn is_safe_start(design: Design, earlier: Step, later: Step, start: Int) -> Bool {
   match (earlier, later) {
-    (:load(a), :load(b)) => b.start >= a.start + design.rows
-    (:pass(a), :pass(b)) => b.start >= a.start + a.height
-    (:store(a), :store(b)) => b.start >= a.start + a.height
-    (:load(a), :pass(b)) => b.start >= a.start + design.rows
-    (:pass(a), :load(b)) => a.bank != b.bank or b.start >= a.start + a.height + design.columns - 1
+    (:load(a), :load(_)) => start >= a.start + design.rows
+    (:pass(a), :pass(_)) => start >= a.start + a.height
+    (:store(a), :store(_)) => start >= a.start + a.height
+    (:load(a), :pass(_)) => start >= a.start + design.rows
+    (:pass(a), :load(b)) => a.bank != b.bank or start >= a.start + a.height + design.columns - 1
     (:pass(a), :store(b)) => a.accumulator != b.accumulator
-      or b.start >= a.start + a.height + design.columns - 1 + design.rows
-    (:store(a), :pass(b)) => a.accumulator != b.accumulator or b.start >= a.start + a.height
+      or start >= a.start + a.height + design.columns - 1 + design.rows
+    (:store(a), :pass(b)) => a.accumulator != b.accumulator or start >= a.start + a.height
     (:load(_), :store(_)) | (:store(_), :load(_)) => true
   }
 }
