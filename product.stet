@@ -3,7 +3,6 @@ import ./design { Bits, Shape, fits, wrap, wraps_to }
 import ./exact { exact_entries, exact_entry }
 import ./matrix { Matrix }
 import ./program { Program }
-import ./rules { stored_tiles }
 
 // `wrapped` counts the entries whose exact value didn't fit the accumulator.
 pub data Product { matrix: Matrix<Int>, wrapped: Size }
@@ -65,8 +64,7 @@ internal spec fn can_run(program: Program, left: Matrix<i8>, right: Matrix<i8>) 
     and left.columns == tiling.depth.size
     and right.rows == tiling.depth.size
     and right.columns == tiling.columns.size
-    and (tiling.depth.size == 0
-      or stored_tiles(program.schedule.steps).size == tiling.rows.tiles() * tiling.columns.tiles())
+    and program.is_complete()
 }
 
 // Fails unless the program computes the whole product of these matrices.

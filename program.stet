@@ -3,7 +3,9 @@
 // A program may visit the tiles in any order, but an instruction that would spoil the product is
 // refused. So every complete program for the same matrices gives the same answer.
 import ./design { Design, Shape, Tiling }
-import ./rules { held_in, is_whole, keeps_the_rules, last_load, stored_tiles, times_added }
+import ./rules {
+  held_in, is_whole, keeps_the_rules, last_load, may_store, stored_tiles, times_added,
+}
 import ./schedule { Load, Pass, Schedule, Step, Tile }
 
 // An accumulator's tile, and which depth tiles have been added to it.
@@ -33,6 +35,7 @@ pub type Program {
   // A tile that's begun is either stored or in one accumulator.
   claim @begun.size
     == stored_tiles(@schedule.steps).size + @partials.count(slot => slot is not none)
+  claim every tile: Tile { @begun.has(tile) == is_begun(@schedule.steps, tile) }
   claim every tile in stored_tiles(@schedule.steps) { @begun.has(tile) }
   claim every accumulator, slot in @partials {
     if slot is some(partial) {
@@ -61,6 +64,31 @@ pub type Program {
       }
     }
   }
+
+  // A program stays with the hardware and the matrices that it was made for.
+  claim every pub method {
+    @tiling == old @tiling and @schedule.design == old @schedule.design
+  }
+
+spec fn is_begun(steps: [Step], tile: Tile) -> Bool {
+  any step in steps { step is :pass(pass) and pass.tile == tile }
+}
+
+// The step that a call added, if it added just one and left the others alone.
+spec fn added_step(before: Program, after: Program) -> Step? {
+  last = try after.schedule.steps.last()
+  if after.schedule.steps == before.schedule.steps + [last] { last } else { none }
+}
+
+// The tile that a pass would work on, if its rows, its weights and its accumulator all exist.
+spec fn Program.target(self, row_tile: Int, accumulator: Int) -> Tile? {
+  load = try last_load(@schedule.steps)
+  if not (@tiling.rows.has(row_tile) and 0 <= accumulator < @schedule.design.accumulators) {
+    return none
+  }
+
+  Tile { row: row_tile, column: load.column_tile }
+}
 
 spec fn describes(tiling: Tiling, slot: Partial?, held: [Pass]) -> Bool {
   partial = slot else return held.size == 0
@@ -113,6 +141,9 @@ Refusal is Shown {
 }
 
 pub fn Program.new(design: Design, shape: Shape) -> Program {
+  claim result.schedule.design == design and result.tiling.shape() == shape
+  claim result.schedule.steps.size == 0
+
   Program {
     tiling: design.tiling(shape),
     schedule: Schedule.new(design),
@@ -124,6 +155,12 @@ pub fn Program.new(design: Design, shape: Shape) -> Program {
 // Loads a tile of the right matrix into the grid, as the weights for the instructions that follow.
 pub fn Program.load(edit self, depth_tile: Int, column_tile: Int) fails Refusal {
   claim if fails { identical(self, old self) }
+  claim succeeds == (@tiling.depth.has(depth_tile) and @tiling.columns.has(column_tile))
+  claim if succeeds {
+    added_step(old self, self) is some(:load(load))
+      and load.depth_tile == depth_tile
+      and load.column_tile == column_tile
+  }
 
   if not (@tiling.depth.has(depth_tile) and @tiling.columns.has(column_tile)) {
     fail :no_such_weights(depth_tile, column_tile)
@@ -136,6 +173,16 @@ pub fn Program.load(edit self, depth_tile: Int, column_tile: Int) fails Refusal 
 // accumulator.
 pub fn Program.multiply(edit self, row_tile: Int, accumulator: Int) fails Refusal {
   claim if fails { identical(self, old self) }
+  claim succeeds
+    == ((old self).target(row_tile, accumulator) is some(wanted)
+      and held_in(old @schedule.steps, accumulator).size == 0
+      and not is_begun(old @schedule.steps, wanted))
+  claim if succeeds {
+    added_step(old self, self) is some(:pass(pass))
+      and pass.is_first
+      and pass.tile.row == row_tile
+      and pass.accumulator == accumulator
+  }
 
   weights = @weights_for(row_tile)
   tile = Tile { row: row_tile, column: weights.column_tile }
@@ -152,6 +199,17 @@ pub fn Program.multiply(edit self, row_tile: Int, accumulator: Int) fails Refusa
 // Streams a tile of the left matrix past the weights, and adds the sums to a tile that's begun.
 pub fn Program.accumulate(edit self, row_tile: Int, accumulator: Int) fails Refusal {
   claim if fails { identical(self, old self) }
+  claim succeeds
+    == ((old self).target(row_tile, accumulator) is some(wanted)
+      and last_load(old @schedule.steps) is some(load)
+      and held_in(old @schedule.steps, accumulator).first()?.tile == wanted
+      and times_added(held_in(old @schedule.steps, accumulator), load.depth_tile) == 0)
+  claim if succeeds {
+    added_step(old self, self) is some(:pass(pass))
+      and not pass.is_first
+      and pass.tile.row == row_tile
+      and pass.accumulator == accumulator
+  }
 
   weights = @weights_for(row_tile)
   tile = Tile { row: row_tile, column: weights.column_tile }
@@ -167,13 +225,37 @@ pub fn Program.accumulate(edit self, row_tile: Int, accumulator: Int) fails Refu
 // Copies a finished tile to the product, and empties its accumulator.
 pub fn Program.store(edit self, accumulator: Int) fails Refusal {
   claim if fails { identical(self, old self) }
+  claim succeeds
+    == (0 <= accumulator < @schedule.design.accumulators
+      and held_in(old @schedule.steps, accumulator).size > 0
+      and every depth_tile in 0..@tiling.depth.tiles() {
+        times_added(held_in(old @schedule.steps, accumulator), depth_tile) > 0
+      })
+
+  claim if succeeds {
+    added_step(old self, self) is some(:store(store)) and store.accumulator == accumulator
+  }
 
   partial = @partial_in(accumulator) else fail :accumulator_empty
   if partial.is_added.find(false) is some(depth_tile) { fail :contribution_missing(depth_tile) }
 
   tile = partial.tile
+  spec before = @schedule.steps
+  spec held = held_in(before, accumulator)
+  prove held.size > 0 and held[0].tile == tile and is_whole(@tiling, tile, held[0].height)
+  prove every depth_tile in 0..@tiling.depth.tiles() {
+    partial.is_added[depth_tile] and times_added(held, depth_tile) == 1
+  }
+
   @schedule.add_store(tile, @tiling.rows.length(tile.row), accumulator)
+  prove @schedule.steps[before.size] is :store(store) and may_store(@tiling, before, store)
   @partials[accumulator] = none
+}
+
+// Whether there's a store for each tile. No tile is stored twice, so it's enough to count them.
+internal spec fn Program.is_complete(self) -> Bool {
+  @tiling.depth.size == 0
+    or stored_tiles(@schedule.steps).size == @tiling.rows.tiles() * @tiling.columns.tiles()
 }
 
 // How many tiles of the product have yet to be stored. With no depth there's nothing to add up,
@@ -204,13 +286,22 @@ fn Program.partial_in(self, accumulator: Int) -> read Partial? fails Refusal {
 // A complete program, which finishes one tile of the product at a time. The tiles take the
 // accumulators in turn, so that one can be stored while the next is added up.
 pub fn Program.plan(design: Design, shape: Shape) -> Program {
+  claim result.schedule.design == design and result.tiling.shape() == shape
+  claim result.is_complete()
+
   var program = Program.new(design, shape)
   if program.tiles_left() == 0 { return program }
 
   tiling = design.tiling(shape)
   var accumulator = 0
   for column in 0..tiling.columns.tiles() {
+    invariant program.schedule.design == design and program.tiling == tiling
+    invariant stored_tiles(program.schedule.steps).size == column * tiling.rows.tiles()
+
     for row in 0..tiling.rows.tiles() {
+      invariant program.schedule.design == design and program.tiling == tiling
+      invariant stored_tiles(program.schedule.steps).size == column * tiling.rows.tiles() + row
+
       program.add_whole_tile(Tile { row, column }, accumulator) catch refusal {
         panic("the plan is a valid program, but {refusal}")
       }
@@ -223,7 +314,15 @@ pub fn Program.plan(design: Design, shape: Shape) -> Program {
 }
 
 fn Program.add_whole_tile(edit self, tile: Tile, accumulator: Int) fails Refusal {
+  claim @tiling == old @tiling and @schedule.design == old @schedule.design
+  claim if succeeds {
+    stored_tiles(@schedule.steps).size == stored_tiles(old @schedule.steps).size + 1
+  }
+
   for depth_tile in 0..@tiling.depth.tiles() {
+    invariant @tiling == old @tiling and @schedule.design == old @schedule.design
+    invariant stored_tiles(@schedule.steps) == stored_tiles(old @schedule.steps)
+
     is_loaded = @schedule.latest_load is some(load)
       and load.depth_tile == depth_tile
       and load.column_tile == tile.column
