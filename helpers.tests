@@ -1,5 +1,7 @@
 // Inputs and a plain multiplication, for the tests of each way to run a program.
 import random
+import sim
+import tasks
 import ./design { Bits, Design, Shape }
 import ./matrix { Matrix }
 import ./product { Product }
@@ -87,4 +89,9 @@ pub fn plain_product(left: Matrix<i8>, right: Matrix<i8>, bits: Bits) -> Product
   }
 
   Product { matrix: Matrix.new(left.rows, right.columns, entries), wrapped }
+}
+
+pub fn expect_panic(call: concurrent fn()) {
+  sim.allow_panics(1)
+  expect tasks.isolated(() => call()) fails tasks.StopReport { .. }
 }

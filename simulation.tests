@@ -1,5 +1,5 @@
 import ./design { Shape }
-import ./helpers { Case, plain_product, random_matrix }
+import ./helpers { Case, expect_panic, plain_product, random_matrix }
 
 test "a row marches through the grid, skewed" {
   left = Matrix<i8>.from_rows([[2, 3]])
@@ -119,4 +119,11 @@ test "an unfinished program isn't simulated" {
   program = Program.new(Design {}, Shape { rows: 1, depth: 1, columns: 1 })
   one = random_matrix(1, 1, 0)
   expect Simulation.new(program, one, one) fails :tiles_not_stored(1)
+}
+
+test "a cell that doesn't exist is a panic" {
+  one = random_matrix(1, 1, 0)
+  plan = Program.plan(Design { rows: 2, columns: 3 }, Shape { rows: 1, depth: 1, columns: 1 })
+  (row, column) = each((2, 0), (0, 3))
+  expect_panic(() => { _ = Simulation.new(plan, one, one).cell(row, column) })
 }

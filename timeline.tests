@@ -1,5 +1,5 @@
 import ./design { Shape }
-import ./helpers { Case }
+import ./helpers { Case, expect_panic }
 import ./schedule { Pass }
 import ./simulation { Simulation }
 
@@ -256,4 +256,37 @@ test "there's nothing to draw after a program's end" {
   )
   expect empty.summary().contains("# working   0  0.0%")
   expect empty.chart(5, 9) == "cycle\n0,0\n" and empty.film(5, 9) == ""
+}
+
+test "the pictures of a grid that isn't square keep its rows and columns apart" {
+  design = Design { rows: 2, columns: 3 }
+  timeline = Timeline.new(Program.plan(design, Shape { rows: 2, depth: 2, columns: 2 }))
+  expect timeline.summary().starts_with("10 cycles on a grid of 2x3\n")
+  expect timeline.chart(0, 10) == """
+    cycle  0
+    0,0    ww##....ss
+    0,1    ww>##...ss
+    0,2    ww>>oo..ss
+    1,0    ww>##...ss
+    1,1    ww>>##..ss
+    1,2    ww>>>oo.ss
+
+    """
+  expect timeline.film(3, 6) == """
+    3    4    5
+    ##>  .#o  ..o
+    #>>  ##>  .#o
+
+    """
+  expect timeline.film(4, 4) == "" and timeline.chart(4, 4).lines().size == 7
+}
+
+test "a cell or a cycle that doesn't exist is a panic" {
+  design = Design { rows: 2, columns: 3 }
+  timeline = Timeline.new(Program.plan(design, Shape { rows: 2, depth: 2, columns: 2 }))
+  (row, column) = each((2, 0), (0, 3))
+  expect_panic(() => { _ = timeline.activity(row, column, 0) })
+  expect_panic(() => { _ = timeline.spans(row, column) })
+  expect_panic(() => { _ = timeline.cell_tally(row, column) })
+  expect_panic(() => { _ = timeline.activity(0, 0, timeline.cycles) })
 }
