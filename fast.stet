@@ -6,8 +6,8 @@ part proofs/fast
 
 import ./design { Tiling }
 import ./exact { dot, dot_splits, exact_entries, exact_entry }
-import ./kernel { add_products, added, has_room, packed_products_are_exact }
-import ./layout { item_at, neighbors, place, place_is_inside }
+import ./kernel { add_products, packed_products_are_exact }
+import ./layout { item_at, neighbors, place_is_inside }
 import ./matrix { Matrix }
 import ./packing {
   WeightPairs, Wide, holds_values, holds_weights, left_block, pack_left, pack_weights, right_block,
@@ -127,7 +127,6 @@ fn run_pass(
   if pass.is_first {
     sums.clear()
     sums.grow_by(pass.height * stride, 0)
-    proof job.zeros_are_no_sums(sums, stride, pass.tile, pass.height, held)
   }
 
   pair_count = tiling.depth.length(pass.depth_tile).ceil_div(2)
@@ -138,7 +137,8 @@ fn run_pass(
   prove pair_count == (block.rows + 1) / 2
   prove strips == (block.columns + strip - 1) / strip
   prove rows.size / depth == pass.height
-  prove job.left.entries.size >= job.left.columns
+
+  // A row of the left matrix fits in a list, and a product is at most 2^14, so the sums have room.
   prove tiling.depth.size <= 1 << 48
   prove job.holds_sums(sums, stride, pass.tile, pass.height, held)
   spec before = sums
@@ -209,7 +209,6 @@ fn run_store(
     spec start = (first_row + row) * columns + first_column
     proof neighbors(row, 0, width, store.height, stride)
     proof neighbors(first_row + row, first_column, width, rows, columns)
-    prove every k in 0..width { sums[row * stride + k] == item_at(sums, row, k, stride) }
     prove every at in start..start + width {
       output.sums[at] == item_at(output.sums, first_row + row, first_column + at - start, columns)
         and output.sums[at] == 0

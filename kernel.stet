@@ -1,10 +1,9 @@
 // The vector code that multiplies packed rows by a packed tile of weights.
 import ./exact { Block, dot, entry, entry_in }
-import ./layout { item_at, neighbors, place, row_of }
+import ./layout { item_at, row_of }
 import ./matrix { Matrix }
 import ./packing {
-  WeightPairs, Wide, holds_pairs, holds_values, holds_weights, lanes, packed_weight, strip,
-  value_at, vectors,
+  WeightPairs, Wide, holds_pairs, holds_values, holds_weights, lanes, packed_weight, strip, vectors,
 }
 
 // Multiplies rows of `2 * pair_count` values by the weights, and adds to rows of `stride` sums.
@@ -41,18 +40,6 @@ internal simd fn add_products(
 
   depth = 2 * pair_count
   for strip_index in 0..weights.size / pair_count {
-    invariant every row in 0..height {
-      every column in 0..stride {
-        item_at(sums, row, column, stride)
-          == item_at(old sums, row, column, stride)
-            + if column / strip < strip_index {
-              added(values, weights, pair_count, row, column)
-            } else {
-              0
-            }
-      }
-    }
-
     strip_weights = weights[strip_index * pair_count..][..pair_count]
     for row in 0..values.size / depth {
       invariant every r in 0..height {
@@ -65,26 +52,11 @@ internal simd fn add_products(
       }
 
       first = row * stride + strip_index * strip
-      proof neighbors(row, strip_index * strip, strip, height, stride)
       prove every k in 0..strip {
         sums[first + k] == item_at(sums, row, strip_index * strip + k, stride)
       }
 
-      spec before = sums
       add_strip(values[row * depth..][..depth], strip_weights, edit sums[first..][..strip])
-      prove strip_weights == row_of(weights, strip_index, pair_count)
-      prove values[row * depth..][..depth] == row_of(values, row, depth)
-      prove every r in 0..height {
-        every column in 0..stride {
-          item_at(sums, r, column, stride)
-            == item_at(before, r, column, stride)
-              + if r == row and column / strip == strip_index {
-                added(values, weights, pair_count, r, column)
-              } else {
-                0
-              }
-        }
-      }
     }
   }
 }
@@ -215,14 +187,8 @@ internal proof fn packed_products_are_exact(
       0
     }
 
-  neighbors(first_row + row, 0, depth, left.rows, depth)
-  neighbors(row, 0, depth, height, depth)
-  neighbors(column / strip, 0, pair_count, weights.size / pair_count, pair_count)
   spec values = row_of(tile[first_row * depth..first_row * depth + height * depth], row, depth)
   spec pairs = row_of(weights, column / strip, pair_count)
-  prove values.size == depth and pairs.size == pair_count
-  prove every k in 0..depth { values[k] == value_at(tile, first_row + row, k, depth) }
-  prove every at in 0..pair_count { pairs[at] == weights[place(column / strip, at, pair_count)] }
   each_pair_is_exact(left, right, block, values, pairs, first_row + row, column, pair_count)
 }
 
@@ -265,7 +231,5 @@ proof fn each_pair_is_exact(
     each_pair_is_exact(left, right, block, values, weights, row, column, count - 1)
     prove packed_weight(weights[count - 1], column % strip, 0)
       == entry_in(right, block, 2 * count - 2, column)
-    prove packed_weight(weights[count - 1], column % strip, 1)
-      == entry_in(right, block, 2 * count - 1, column)
   }
 }

@@ -1,6 +1,6 @@
 // Facts for proofs about a table that's kept a row at a time.
 
-// Opaque, so that a proof goes by these claims and not by multiplying out.
+// An item's index. The claim shows that no two items share one.
 internal spec fn place(row: Int, column: Int, width: Int) -> Int {
   opaque
 

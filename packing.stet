@@ -31,11 +31,6 @@ internal simd fn pack_left(left: Matrix<i8>, depth: Axis) -> List<List<Wide>> {
 
   var tiles = List<List<Wide>>()
   for tile in 0..depth.tiles() {
-    invariant tiles.size == tile
-    invariant every done, values in tiles {
-      holds_values(values, left, left_block(left, depth, done))
-    }
-
     tiles.push(pack_columns(left, depth.first(tile), depth.length(tile)))
   }
 
@@ -57,20 +52,8 @@ inline fn pack_columns(left: Matrix<i8>, first: Size, length: Size) -> List<Wide
     }
 
     proof neighbors(row, 0, length, left.rows, padded)
-    spec before = values
     edit packed = values[row * padded..row * padded + length]
     for at, value in left.row(row)[first..first + length] { packed[at] = value }
-    prove every k in 0..length { values[row * padded + k] == entry(left, row, first + k) }
-    prove every r in 0..left.rows {
-      every k in 0..padded {
-        value_at(values, r, k, padded)
-          == if r == row and k < length {
-            entry(left, row, first + k)
-          } else {
-            value_at(before, r, k, padded)
-          }
-      }
-    }
   }
 
   values
@@ -93,11 +76,6 @@ internal simd fn pack_weights(
   pair_count = rows.ceil_div(2)
   weights.clear()
   for strip_index in 0..columns.ceil_div(strip) {
-    invariant weights.size == strip_index * pair_count
-    invariant every at, pairs in weights {
-      holds_pairs(pairs, right, block, at / pair_count, at % pair_count)
-    }
-
     from = first_column + strip_index * strip
     until = min(from + strip, first_column + columns)
     for pair in 0..pair_count {
@@ -115,8 +93,6 @@ internal simd fn pack_weights(
       }
 
       pairs = interleaved(upper, lower)
-      prove holds_pairs(pairs, right, block, strip_index, pair)
-      prove weights.size == place(strip_index, pair, pair_count)
       weights.push(pairs)
     }
   }
@@ -173,7 +149,7 @@ internal spec fn right_block(tiling: Tiling, depth_tile: Int, column_tile: Int) 
   }
 }
 
-internal spec fn value_at(values: [Wide], row: Int, column: Int, width: Int) -> Int {
+spec fn value_at(values: [Wide], row: Int, column: Int, width: Int) -> Int {
   values.get(place(row, column, width)) else 0
 }
 

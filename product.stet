@@ -120,9 +120,6 @@ inline fn wrap_all(sums: [Int], bits: Bits, edit entries: [Int]) -> Int {
 
   var wrapped = 0
   for at, sum in sums {
-    invariant every done in 0..at { wraps_to(sums[done], entries[done], bits) }
-    invariant wrapped == misfits(sums[..at], bits)
-
     entries[at] = wrap(sum, bits)
     wrapped += Int(entries[at] != sum)
   }

@@ -295,11 +295,9 @@ pub fn Program.plan(design: Design, shape: Shape) -> Program {
   tiling = design.tiling(shape)
   var accumulator = 0
   for column in 0..tiling.columns.tiles() {
-    invariant program.schedule.design == design and program.tiling == tiling
     invariant stored_tiles(program.schedule.steps).size == column * tiling.rows.tiles()
 
     for row in 0..tiling.rows.tiles() {
-      invariant program.schedule.design == design and program.tiling == tiling
       invariant stored_tiles(program.schedule.steps).size == column * tiling.rows.tiles() + row
 
       program.add_whole_tile(Tile { row, column }, accumulator) catch refusal {

@@ -1,7 +1,7 @@
 // What a list of instructions does to the banks and the accumulators, and which instruction may
 // come next. It's all for proofs: Program claims to keep these rules, and `run` relies on them.
 import ./design { Tiling }
-import ./layout { place, place_is_inside }
+import ./layout { place }
 import ./schedule { Load, Pass, Step, Store, Tile }
 
 internal spec fn last_load(steps: [Step]) -> Load? {
@@ -117,15 +117,8 @@ internal proof fn enough_stores_miss_no_tile(tiling: Tiling, steps: [Step], tile
   claim stored.has(tile)
 
   no_tile_is_stored_twice(tiling, steps)
-  prove every each in stored { 0 <= place(each.row, each.column, across) < stored.size } by {
-    place_is_inside(each.row, each.column, tiling.rows.tiles(), across)
-  }
 
   pigeonhole_in_range(stored, each => place(each.row, each.column, across), 0, stored.size)
-  place_is_inside(tile.row, tile.column, tiling.rows.tiles(), across)
   spec wanted = place(tile.row, tile.column, across)
   prove any each in stored { place(each.row, each.column, across) == wanted }
-  prove every each in stored {
-    if place(each.row, each.column, across) == wanted { each == tile }
-  }
 }

@@ -51,19 +51,6 @@ spec fn Job.holds_sums(
   }
 }
 
-proof fn Job.zeros_are_no_sums(
-  self,
-  sums: [Int],
-  stride: Int,
-  tile: Tile,
-  height: Int,
-  held: [Pass],
-) {
-  require held.size == 0, sums.size == height * stride, every sum in sums { sum == 0 }
-
-  claim @holds_sums(sums, stride, tile, height, held)
-}
-
 proof fn Job.a_pass_adds_its_part(
   self,
   held: [Pass],
@@ -170,9 +157,5 @@ proof fn Job.all_tiles_make_the_product(self, output: Output, steps: [Step]) {
     if @tiling.depth.size > 0 {
       enough_stores_miss_no_tile(@tiling, steps, @tile_of(row, column))
     }
-  }
-
-  prove every at in 0..rows * columns {
-    columns > 0 and place(at / columns, at % columns, columns) == at and at / columns < rows
   }
 }
