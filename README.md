@@ -87,15 +87,21 @@ On one core of a recent Xeon and the default design, `run` multiplies 2,001 by 2
 
 ## What's proved, and what's tested
 
-Proved, for every program and design:
-- A load doesn't change a cell's weight until every earlier row that uses that bank has passed the cell, and no row enters before the loads ahead of it have finished.
-- A store comes after a multiply or an accumulate for each of its tile's contributions. It starts after all their sums have arrived, and ends before its accumulator is used again.
-- A refused call leaves the program as it was.
-- Wrapping a sum gives the number that fits the accumulator and has the same low bits.
+Proved, for every design, program and pair of matrices:
+- **The product.** Each entry that `run` returns is the ordinary product's, wrapped to the accumulator's width, and `wrapped` counts just those that didn't fit. That covers cutting ragged tiles, packing them and the vector code, whose own sums never overflow. `run` fails only if the shapes don't match or a tile is left unstored. The claims are in systolic.stet, and their terms are in product.stet, exact.stet and design.stet.
+- **Weights.** When a row is in a cell, its bank holds the tile that it needs. That tile's load has finished, and no other load of the bank has changed the cell since.
+- **Stores.** A stored tile got each of its contributions exactly once since its multiply, over all of its rows, and nothing else. The store starts after all those sums have arrived, and ends before its accumulator is used again. No tile is stored twice.
+- **Waiting.** No instruction could start a cycle sooner without breaking the table above, given its bank and its accumulator.
+- **Calls.** A call is accepted exactly when what it names exists and it can't spoil or repeat a tile. It then adds the one instruction that was asked for, and a refused call leaves the program as it was. A plan that's returned stores every tile.
 
-The first two are about the schedule (proved.stet and program.stet). The rest is only tested:
-- `run` and `Simulation` follow the schedule and give the schoolbook product, for planned and random programs, ragged and empty sizes, and any accumulator width. That includes cutting the matrices into tiles, each row meeting the right weights, and no contribution being added twice.
-- Each instruction starts as early as the table above allows, by comparison with a model that watches markers cross a grid.
-- The timeline agrees with the simulation for every cell and cycle, and its tallies add up.
+The proofs stop in two places. They're about calls that return, so they don't rule out a panic. And those on weights, stores and waiting (proved.stet and schedule.stet) are about the cycles in the schedule, and not about the `Simulation` that follows it.
 
-A `Design` field that's out of range is a panic, as is asking for a cell, a cycle or an entry that doesn't exist, or giving `Matrix.new` the wrong number of entries.
+Only tested:
+- `Simulation` gives the schoolbook product, and each cell shows the right row, value, weight and sum on every cycle. That's tried on planned and random programs, ragged and empty sizes, and any accumulator width.
+- `run` and `Program.plan` don't panic on those inputs.
+- The table's waits are the ones that a grid really needs, and loads take the banks in turn, by comparison with a model that watches markers cross a grid.
+- A plan takes the accumulators in turn, doesn't reload the weights that are there, and keeps the default grid fed. Nothing says that it's the fastest program.
+- The timeline agrees with the simulation for every cell and cycle, each wait goes to the first of its causes, and the tallies add up.
+- Which `Refusal` or `RunError` you get, the text of the pictures, and building and reading a `Matrix`.
+
+Checked at run time: a `Design` field that's out of range is a panic, as is asking for a cell, a cycle or an entry that doesn't exist, or giving `Matrix.new` the wrong number of entries. So is any index or overflow that the compiler couldn't rule out.
