@@ -20,7 +20,9 @@ pub type Program {
   claim keeps_the_rules(@tiling, @schedule.steps)
 
   // The tiles are the size of the hardware.
-  claim @tiling == @schedule.design.tiling(@tiling.shape())
+  claim @tiling.rows.step == @schedule.design.tile_height
+    and @tiling.depth.step == @schedule.design.rows
+    and @tiling.columns.step == @schedule.design.columns
 
   // What the calls check against is what the steps have really done.
   claim @schedule.latest_load == last_load(@schedule.steps)
