@@ -42,6 +42,31 @@ test "a wait with all three causes goes to draining, then to loading, then to st
   expect history(Timeline.new(program), 0, 0) == "ww###...wws###..."
 }
 
+// The second tile's last sum arrives just as the first tile's store ends, so that store costs
+// nothing.
+test "a wait for rows is draining, even if the storer is busy meanwhile" {
+  design = Design { rows: 2, columns: 2, tile_height: 4 }
+  var program = Program.new(design, Shape { rows: 12, depth: 2, columns: 2 })
+  program.load(0, 0)
+  program.multiply(0, 0)
+  program.multiply(1, 1)
+  if each(false, true) { program.store(0) }
+  program.store(1)
+  program.multiply(2, 1)
+  expect history(Timeline.new(program), 0, 0) == "ww########...ssss####..."
+}
+
+// The third load needs the first one's bank, which the row leaves just as the second load ends.
+test "a wait for rows is draining, even if the loader is busy meanwhile" {
+  var program = Program.new(Design { rows: 3, columns: 3 }, Shape { rows: 1, depth: 6, columns: 3 })
+  program.load(0, 0)
+  program.multiply(0, 0)
+  program.load(0, 0)
+  program.load(1, 0)
+  program.accumulate(0, 0)
+  expect history(Timeline.new(program), 0, 0) == "www#..www#....."
+}
+
 test "a program has a timeline before it's complete" {
   var program = Program.new(Design { rows: 2, columns: 2 }, Shape { rows: 1, depth: 4, columns: 2 })
   expect Timeline.new(program).spans(1, 1).is_empty() and Timeline.new(program).tally().total() == 0
