@@ -1,6 +1,6 @@
 import ./design { Shape }
 import ./helpers { Case, expect_panic }
-import ./schedule { Pass }
+import ./schedule { Pass, Step }
 import ./simulation { Simulation }
 
 fn history(timeline: Timeline, row: Size, column: Size) -> Text {
@@ -127,24 +127,35 @@ test "the timeline says what each simulated cell did" (case: Case, is_planned: B
   expect simulation.cycles_run == timeline.cycles
 }
 
-// A load or a store. It's held if its unit stood idle just before it, which only rows can cause.
-data Job { start: Int, end: Int, is_held: Bool }
-
-fn add_job(edit jobs: List<Job>, start: Int, cycles: Int) {
-  unit_free = jobs.last()?.end else 0
-  jobs.push(Job { start, end: start + cycles, is_held: start > unit_free })
+// Whether a load or a store has rows of the earlier steps to wait for on this cycle. A load waits
+// for those of its bank to leave the top row, and a store for its own to be in the accumulator.
+fn waits_for_rows(design: Design, earlier: [Step], step: Step, cycle: Int) -> Bool {
+  earlier.any(other => {
+    :pass(pass) = other else return false
+    last_row_diagonal = cycle - (pass.start + pass.height - 1)
+    match step {
+      :load(load) => load.bank == pass.bank and last_row_diagonal < design.columns
+      :store(store) =>
+        store.accumulator == pass.accumulator and last_row_diagonal < design.rows + design.columns
+      :pass(_) => false
+    }
+  })
 }
+
+// A load or a store, and where it is among the steps.
+data Job { at: Size, end: Int }
 
 // Every reason that a cell has to wait on this cycle, in the order that NOTES.md gives them.
 fn causes(program: Program, diagonal: Int, cycle: Int) -> List<Activity> {
   design = program.schedule.design
+  steps = program.schedule.steps
   var loads = List<Job>(), stores = List<Job>(), store_accumulators = List<Size>()
   var previous: Pass? = none, next: Pass? = none
-  for step in program.schedule.steps {
+  for at, step in steps {
     match step {
-      :load(load) => add_job(edit loads, load.start, design.rows)
+      :load(load) => loads.push(Job { at, end: load.start + design.rows })
       :store(store) => {
-        add_job(edit stores, store.start, store.height)
+        stores.push(Job { at, end: store.start + store.height })
         store_accumulators.push(store.accumulator)
       }
       :pass(pass) => {
@@ -165,7 +176,9 @@ fn causes(program: Program, diagonal: Int, cycle: Int) -> List<Activity> {
     stores.truncate(
       (store_accumulators.find_last_where(each => each == pass.accumulator) else -1) + 1
     )
-    if (loads + stores).any(job => job.is_held and time < job.start) { found.push(:draining) }
+    if (loads + stores).any(job => waits_for_rows(design, steps[..job.at], steps[job.at], time)) {
+      found.push(:draining)
+    }
   } else if previous is some(pass) {
     if time < pass.start + pass.height + design.rows + design.columns - 1 { found.push(:draining) }
   }
