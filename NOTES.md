@@ -19,5 +19,5 @@
 - Each tile of the product is computed and stored once, and `run` and `Simulation.new` refuse a program that leaves one unstored.
 - If any size is 0, the plan is empty and takes no cycles. With no depth, the product is all zeros.
 - A gap between two streams keeps its cause as it marches through the grid, so a cell may show `loading` some cycles after that load has ended. The grid is only `filling` at the start of a program.
-- When a wait has several causes, its cycles go first to draining, then to loading, then to storing. Between passes, draining is a cause only until a load or a store that rows held up has started.
+- When a wait has several causes, its cycles go first to draining, then to loading, then to storing. Between passes, draining is a cause while a load or a store that the pass waits for has rows to wait for, even if its unit is busy too.
 - A simulated cell shows its sum before any wrapping.

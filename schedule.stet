@@ -25,6 +25,14 @@ pub data Pass {
   is_first: Bool,  // A multiply's sums replace what the accumulator held.
 }
 
+// The first cycle on which a load may begin to replace the pass's weights. A load disturbs each row
+// of the grid a cycle after the one above, which is also how the rows are skewed. So it can begin
+// once the last row has left the top right cell.
+internal fn Pass.bank_free(self, design: Design) -> Cycle { @start + @height + design.columns - 1 }
+
+// The first cycle on which all of the pass's sums are in the accumulator.
+internal fn Pass.sums_arrived(self, design: Design) -> Cycle { @bank_free(design) + design.rows }
+
 // Copies a row of an accumulator to the product in each cycle.
 pub data Store { start: Cycle, height: Count, accumulator: Size, tile: Tile }
 
@@ -166,15 +174,8 @@ internal fn Schedule.add_pass(
 
   load = @latest_load else panic("a pass follows a load")
   start = max(max(@feeder_free, @loader_free), @accumulator_free[accumulator])
-  @feeder_free = start + height
-
-  // A load disturbs each row of the grid a cycle after the one above, which is also how the rows
-  // are skewed. So it can begin once the last row has left the top right cell.
-  @bank_free[load.bank] = @feeder_free + @design.columns - 1
-  @sums_arrived[accumulator] = @feeder_free + @design.columns - 1 + @design.rows
-
   tile = Tile { row: row_tile, column: load.column_tile }
-  @steps.push(:pass(Pass {
+  pass = Pass {
     start,
     height,
     bank: load.bank,
@@ -182,7 +183,12 @@ internal fn Schedule.add_pass(
     tile,
     depth_tile: load.depth_tile,
     is_first,
-  }))
+  }
+
+  @feeder_free = start + height
+  @bank_free[load.bank] = pass.bank_free(@design)
+  @sums_arrived[accumulator] = pass.sums_arrived(@design)
+  @steps.push(:pass(pass))
 }
 
 internal fn Schedule.add_store(edit self, tile: Tile, height: Count, accumulator: Size) {

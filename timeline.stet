@@ -64,18 +64,20 @@ pub fn Timeline.new(program: Program) -> Timeline {
   design = program.schedule.design
   var stretches = List<Stretch>(), previous_end: Cycle? = none
 
-  // A load or a store that starts later than its unit was free was held up by rows in the grid.
-  var loader_free = 0, load_held_until = 0, storer_free = 0, store_held_until = 0
+  // A load or a store is held until the rows that it waits for are out, and so are those that are
+  // behind it in its unit.
+  var loader_free = 0, load_held_until = 0, store_held_until = 0
+  var bank_free = List.filled(design.weight_banks, 0)
+  var sums_arrived = List.filled(design.accumulators, 0)
   var accumulator_held_until = List.filled(design.accumulators, 0)
   for step in program.schedule.steps {
     match step {
       :load(load) => {
-        if load.start > loader_free { load_held_until = load.start }
+        load_held_until = max(load_held_until, bank_free[load.bank])
         loader_free = load.start + design.rows
       }
       :store(store) => {
-        if store.start > storer_free { store_held_until = store.start }
-        storer_free = store.start + store.height
+        store_held_until = max(store_held_until, sums_arrived[store.accumulator])
         accumulator_held_until[store.accumulator] = store_held_until
       }
       :pass(pass) => {
@@ -91,6 +93,8 @@ pub fn Timeline.new(program: Program) -> Timeline {
         })
 
         previous_end = pass.start + pass.height
+        bank_free[pass.bank] = pass.bank_free(design)
+        sums_arrived[pass.accumulator] = pass.sums_arrived(design)
       }
     }
   }
