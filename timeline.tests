@@ -250,6 +250,12 @@ test "spans and tallies count each cycle of each cell once" (case: Case, is_plan
     == whole.of(:filling) + whole.of(:draining) + whole.of(:loading) + whole.of(:storing)
 }
 
+test "the largest grid has a summary, though its cell-cycles don't fit an Int" {
+  shape = Shape { rows: 300_000, depth: 300_000, columns: 300_000 }
+  timeline = Timeline.new(Program.plan(Design { rows: 65_536, columns: 65_536 }, shape))
+  expect timeline.summary().contains(" 27,000,000,000,000,000   0.2%  multiplying two real numbers")
+}
+
 fn ragged_timeline() -> Timeline {
   design = Design { rows: 2, columns: 2, weight_banks: 1 }
   Timeline.new(Program.plan(design, Shape { rows: 3, depth: 3, columns: 2 }))
