@@ -1,4 +1,4 @@
-import ./design { Shape }
+import ./design { Count, Shape, Side }
 import ./helpers { Case, expect_panic }
 import ./schedule { Pass, Step }
 import ./simulation { Simulation }
@@ -254,6 +254,20 @@ test "the largest grid has a summary, though its cell-cycles don't fit an Int" {
   shape = Shape { rows: 300_000, depth: 300_000, columns: 300_000 }
   timeline = Timeline.new(Program.plan(Design { rows: 65_536, columns: 65_536 }, shape))
   expect timeline.summary().contains(" 27,000,000,000,000,000   0.2%  multiplying two real numbers")
+}
+
+test "a tally is exact on any grid, however many rows there are" (
+  rows: Side,
+  columns: Side,
+  height: Count,
+) {
+  design = Design { rows, columns, tile_height: height, weight_banks: 1, accumulators: 1 }
+  shape = Shape { rows: height, depth: rows + 1, columns: columns + 1 }
+  timeline = Timeline.new(Program.plan(design, shape))
+  tally = timeline.tally()
+  expect tally.total() == i128(timeline.cycles) * rows * columns
+  expect tally.of(:working) == i128(height) * shape.depth * shape.columns
+  expect tally.waiting() == i128(timeline.cycles - 4 * height) * rows * columns
 }
 
 fn ragged_timeline() -> Timeline {
