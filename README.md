@@ -79,7 +79,7 @@ Loads, streams and stores have a unit each, and overlap where they can. `program
 | `systolic.run(program, left, right)` | The product, computed a tile at a time. |
 | `Timeline.new(program)` | The timing, which needs no matrices. |
 | `timeline.activity(row, column, cycle)`, `spans(row, column)` | What one cell did, and when. |
-| `timeline.tally()`, `cell_tally(row, column)` | Counts, as in `tally.of(:padding)` and `tally.waiting()`. |
+| `timeline.tally()`, `cell_tally(row, column)` | Counts of cell-cycles, each an `i128`, as in `tally.of(:padding)` and `tally.waiting()`. |
 | `timeline.summary()`, `chart(from, until)`, `film(from, until)` | Text: totals, a line for each cell, or a frame for each cycle. |
 | `Simulation.new(program, left, right)` | The grid itself. `step()` runs a cycle, `cell(row, column)` shows a cell's value, weight and sum, and `finish()` returns the product. |
 

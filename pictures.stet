@@ -9,7 +9,7 @@ pub fn Timeline.summary(self) -> Text {
     share = if count == 0 { 0.0 } else { 100.0 * F64(count) / F64(tally.total()) }
     line: List<Text> = [
       "{activity.symbol} {activity.name}",
-      count.with_commas(),
+      count.text().with_commas(),
       "{share.to_fixed(1)}%",
       activity.meaning,
     ]

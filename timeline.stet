@@ -22,21 +22,22 @@ pub table Activity | symbol: Char | meaning: Str {
 // The cycles from `from` up to, but not including, `until`.
 pub data Span { activity: Activity, from: Cycle, until: Cycle }
 
-// Counts of cell-cycles, each of which is one cell for one cycle.
-pub type Tally { counts: [Int; 6] = [0; 6] }
+// Counts of cell-cycles, each of which is one cell for one cycle. The largest grid has too many
+// for an Int after 2^31 cycles.
+pub type Tally { counts: [i128; 6] = [0; 6] }
 
 Tally is Equal
 
-pub fn Tally.of(self, activity: Activity) -> Int { @counts[Int(activity)] }
+pub fn Tally.of(self, activity: Activity) -> i128 { @counts[Int(activity)] }
 
-pub fn Tally.total(self) -> Int { @counts.sum() }
+pub fn Tally.total(self) -> i128 { @counts.sum() }
 
-pub fn Tally.waiting(self) -> Int { @total() - @of(:working) - @of(:padding) }
+pub fn Tally.waiting(self) -> i128 { @total() - @of(:working) - @of(:padding) }
 
-fn Tally.add(edit self, activity: Activity, count: Int) { @counts[Int(activity)] += count }
+fn Tally.add(edit self, activity: Activity, count: i128) { @counts[Int(activity)] += count }
 
 fn Tally.add_spans(edit self, spans: [Span], cells: Size) {
-  for span in spans { @add(span.activity, cells * (span.until - span.from)) }
+  for span in spans { @add(span.activity, i128(cells) * (span.until - span.from)) }
 }
 
 // A wait and the pass that ends it, as the top left cell sees them. The last one has no pass.
@@ -151,8 +152,8 @@ pub fn Timeline.tally(self) -> Tally {
   var tally = Tally {}
   for stretch in @stretches {
     real_cells = stretch.depth * stretch.width
-    tally.add(:working, stretch.height * real_cells)
-    tally.add(:padding, stretch.height * (rows * columns - real_cells))
+    tally.add(:working, i128(stretch.height) * real_cells)
+    tally.add(:padding, i128(stretch.height) * (rows * columns - real_cells))
     if stretch.is_between_passes() {
       tally.add_spans(@waits_in(stretch, 0), rows * columns)
       continue

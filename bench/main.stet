@@ -26,7 +26,7 @@ fn measure(side: systolic.Side, shape: Shape) {
     if product.matrix.at(row, column) != sum { panic("entry ({row}, {column}) is wrong") }
   }
 
-  Console.print("{shape} on {side}x{side}, {tally.total().with_commas()} cell-cycles")
+  Console.print("{shape} on {side}x{side}, {tally.total().text().with_commas()} cell-cycles")
   Console.print("  plan {planned - start}, run {ran - planned}, tally {tallied - ran}")
 }
 

@@ -22,5 +22,5 @@ fn main() {
 
   tally = Timeline.new(program).tally()
   if tally.of(:working) != 301 * 515 * 263 { panic("the tally has the wrong amount of work") }
-  Console.print("simulated {tally.total().with_commas()} cell-cycles in {elapsed}")
+  Console.print("simulated {tally.total().text().with_commas()} cell-cycles in {elapsed}")
 }
