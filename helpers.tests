@@ -95,3 +95,8 @@ pub fn expect_panic(call: concurrent fn()) {
   sim.allow_panics(1)
   expect tasks.isolated(() => call()) fails tasks.StopReport { .. }
 }
+
+// Fails the test if the call needs much more than 16 MB, or doesn't end.
+pub fn expect_cheap(call: concurrent fn()) {
+  tasks.isolated(limits: tasks.Limits { cpu: :total(5s), memory: 16 << 20 }, () => call())
+}

@@ -1,3 +1,5 @@
+import ./helpers { expect_cheap, random_matrix }
+
 const design_2x2 = Design { rows: 2, columns: 2, weight_banks: 1 }
 
 test "the README's program by hand is the same as its plan" {
@@ -28,4 +30,20 @@ test "a failure says what's wrong" {
 
   uneven = UnevenRow { row: 2, length: 1, expected: 3 }
   expect "{uneven}" == "row 2 has length 1, but row 0 has length 3"
+}
+
+test "a simulation keeps no sums for the accumulators that its program doesn't use" {
+  expect_cheap(() => {
+    (left, right) = (random_matrix(128, 1, 0), random_matrix(1, 1, 1))
+    plan = Program.plan(Design { accumulators: 10_000 }, shape_of(left, right))
+    expect Simulation.new(plan, left, right).finish() == run(plan, left, right)
+  })
+}
+
+test "matrices with no entries cost nothing to multiply, however deep they are" {
+  expect_cheap(() => {
+    (left, right) = (Matrix<i8>.new(0, 1 << 30, []), Matrix<i8>.new(1 << 30, 0, []))
+    plan = Program.plan(Design {}, shape_of(left, right))
+    expect run(plan, left, right).matrix == Matrix<Int>.new(0, 0, [])
+  })
 }
