@@ -47,3 +47,31 @@ test "matrices with no entries cost nothing to multiply, however deep they are" 
     expect run(plan, left, right).matrix == Matrix<Int>.new(0, 0, [])
   })
 }
+
+// Multiplies and times random matrices of this shape, in each way that the package can.
+fn use_everything(design: Design, shape: Shape) {
+  left = random_matrix(shape.rows, shape.depth, 0)
+  right = random_matrix(shape.columns, shape.depth, 1).transposed()
+  plan = Program.plan(design, shape)
+  product = run(plan, left, right)
+  expect product.matrix.rows == shape.rows and product.matrix.columns == shape.columns
+  expect Simulation.new(plan, left, right).finish() == product
+  expect Timeline.new(plan).tally().of(:working) == shape.rows * shape.depth * shape.columns
+}
+
+test "a small job is cheap on a design with parts to spare" {
+  design = Design {
+    tile_height: each(128, 1 << 56),
+    weight_banks: each(1, 50_000),
+    accumulators: each(1, 50_000),
+  }
+
+  expect_cheap(() => use_everything(design, Shape { rows: 9, depth: 33, columns: 33 }))
+}
+
+test "a job with no entries is cheap, whichever of its sizes is huge" {
+  huge = 1 << 56
+  (rows, depth, columns) = each((huge, 0, 0), (0, huge, 0), (0, 0, huge))
+  design = Design { tile_height: each(1, huge) }
+  expect_cheap(() => use_everything(design, Shape { rows, depth, columns }))
+}
