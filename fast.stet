@@ -32,7 +32,14 @@ pub fn run(program: Program, left: Matrix<i8>, right: Matrix<i8>) -> Product fai
   spec job = Job { left, right, tiling }
   spec steps = program.schedule.steps
   stride = tiling.columns.longest().round_up(strip)
-  values = pack_left(left, tiling.depth)
+
+  // A program with no steps may still have any number of depth tiles.
+  values = if program.schedule.steps.is_empty() {
+    List<List<Wide>>()
+  } else {
+    pack_left(left, tiling.depth)
+  }
+
   var weights = List<WeightPairs>()
   var accumulators = List.filled(program.schedule.design.accumulators, List<Int>())
   for at, step in program.schedule.steps {

@@ -38,6 +38,8 @@ pub fn Matrix.from_rows(rows: [List<T>]) -> Matrix<T> fails UnevenRow {
 
 // Calls `entry` with each row and column, a row at a time.
 pub fn Matrix.filled_by(rows: Size, columns: Size, entry: fn(Size, Size) -> T) -> Matrix<T> {
+  if columns == 0 { return Matrix<T>.new(rows, 0, []) }  // Its rows may be too many to visit.
+
   var entries = List<T>()
   entries.reserve(rows * columns)
   for row in 0..rows {

@@ -33,6 +33,8 @@ pub type Simulation {
   diagonals: List<Wave?>,
   values: List<i8?>,
   sums: List<i32>,
+
+  // Those that the program doesn't use are empty.
   banks: List<List<i8?>>,
   accumulators: List<List<Int>>,
 }
@@ -52,17 +54,20 @@ pub fn Simulation.new(program: Program, take left: Matrix<i8>, take right: Matri
     diagonals: List<Wave?>.filled(design.rows + design.columns - 1, none),
     values: List<i8?>.filled(cells, none),
     sums: List.filled(cells, i32(0)),
-    banks: List.filled(design.weight_banks, List<i8?>.filled(cells, none)),
-    accumulators: List.filled(
-      design.accumulators,
-      List.filled(program.tiling.rows.longest() * design.columns, 0),
-    ),
+    banks: List.filled(design.weight_banks, List<i8?>()),
+    accumulators: List.filled(design.accumulators, List<Int>()),
   }
 
   for step in program.schedule.steps {
     match step {
-      :load(load) => simulation.loads.push_back(load)
-      :pass(pass) => simulation.passes.push_back(pass)
+      :load(load) => {
+        simulation.banks[load.bank].grow_to(cells, none)
+        simulation.loads.push_back(load)
+      }
+      :pass(pass) => {
+        simulation.accumulators[pass.accumulator].grow_to(pass.height * design.columns, 0)
+        simulation.passes.push_back(pass)
+      }
       :store(store) => simulation.stores.push_back(store)
     }
   }
