@@ -1,5 +1,5 @@
 import ./design { Count, Shape, Side }
-import ./helpers { Case, expect_panic }
+import ./helpers { Case, expect_cheap, expect_panic }
 import ./schedule { Pass, Step }
 import ./simulation { Simulation }
 
@@ -297,6 +297,14 @@ test "a chart has a line for each cell" {
     1,1    w>>###.wwooo.sss
 
     """
+}
+
+test "a chart of a long run is cheap" {
+  expect_cheap(() => {
+    shape = Shape { rows: 200_000, depth: 1, columns: 1 }
+    timeline = Timeline.new(Program.plan(Design { rows: 1, columns: 1 }, shape))
+    expect timeline.chart(0, timeline.cycles).contains("199990    200000\n")
+  })
 }
 
 test "a film has a frame for each cycle" {
