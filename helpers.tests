@@ -96,7 +96,8 @@ pub fn expect_panic(call: concurrent fn()) {
   expect tasks.isolated(() => call()) fails tasks.StopReport { .. }
 }
 
-// Fails the test if the call needs much more than 16 MB, or doesn't end.
-pub fn expect_cheap(call: concurrent fn()) {
-  tasks.isolated(limits: tasks.Limits { cpu: :total(5s), memory: 16 << 20 }, () => call())
+// Fails the test if the call needs much more memory than this, or too long. A test measures time in
+// steps, so a slow machine doesn't matter.
+pub fn expect_cheap(call: concurrent fn(), megabytes: Size = 16) {
+  tasks.isolated(limits: tasks.Limits { cpu: :total(5s), memory: megabytes << 20 }, () => call())
 }

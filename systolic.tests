@@ -48,7 +48,7 @@ test "matrices with no entries cost nothing to multiply, however deep they are" 
   })
 }
 
-// Multiplies and times random matrices of this shape, in each way that the package can.
+// Multiplies, times and draws random matrices of this shape, in each way that the package can.
 fn use_everything(design: Design, shape: Shape) {
   left = random_matrix(shape.rows, shape.depth, 0)
   right = random_matrix(shape.columns, shape.depth, 1).transposed()
@@ -56,7 +56,13 @@ fn use_everything(design: Design, shape: Shape) {
   product = run(plan, left, right)
   expect product.matrix.rows == shape.rows and product.matrix.columns == shape.columns
   expect Simulation.new(plan, left, right).finish() == product
-  expect Timeline.new(plan).tally().of(:working) == shape.rows * shape.depth * shape.columns
+
+  timeline = Timeline.new(plan)
+  expect timeline.tally().of(:working) == shape.rows * shape.depth * shape.columns
+  expect timeline.cell_tally(0, 0).total() == timeline.cycles
+  for picture in [timeline.chart(0, timeline.cycles), timeline.film(0, timeline.cycles)] {
+    expect picture.count("#") == shape.rows * shape.depth * shape.columns
+  }
 }
 
 test "a small job is cheap on a design with parts to spare" {
@@ -74,4 +80,11 @@ test "a job with no entries is cheap, whichever of its sizes is huge" {
   (rows, depth, columns) = each((huge, 0, 0), (0, huge, 0), (0, 0, huge))
   design = Design { tile_height: each(1, huge) }
   expect_cheap(() => use_everything(design, Shape { rows, depth, columns }))
+}
+
+test "no call's time grows with the square of a job's length" {
+  long = 50_000
+  (rows, depth, columns) = each((long, 1, 1), (1, 2 * long, 1), (1, 1, long))
+  design = Design { rows: 2, columns: 1, tile_height: 1, weight_banks: 1, accumulators: 1 }
+  expect_cheap(() => use_everything(design, Shape { rows, depth, columns }), megabytes: 256)
 }
