@@ -29,7 +29,8 @@ pub fn Timeline.chart(self, from: Cycle, until: Cycle) -> Text {
   var ruler = ""
   for cycle in from..end {
     if cycle % 10 == 0 and ruler.size <= cycle - from {
-      ruler = "{ruler.pad_end(cycle - from)}{cycle} "
+      ruler.add(" ".repeat(cycle - from - ruler.size))
+      ruler.add("{cycle} ")
     }
   }
 

@@ -303,7 +303,8 @@ test "a chart of a long run is cheap" {
   expect_cheap(() => {
     shape = Shape { rows: 200_000, depth: 1, columns: 1 }
     timeline = Timeline.new(Program.plan(Design { rows: 1, columns: 1 }, shape))
-    expect timeline.chart(0, timeline.cycles).contains("199990    200000\n")
+    expect timeline.cycles == 200_910
+    expect timeline.chart(0, timeline.cycles).contains("200890    200900\n")
   })
 }
 
