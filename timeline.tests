@@ -288,6 +288,12 @@ test "a summary has a line for each activity" {
     """
 }
 
+test "a summary of one cycle says so in the singular" {
+  var program = Program.new(Design { rows: 1, columns: 1 }, Shape { rows: 1, depth: 1, columns: 1 })
+  program.load(0, 0)
+  expect Timeline.new(program).summary().starts_with("1 cycle on a grid of 1x1\n")
+}
+
 test "a chart has a line for each cell" {
   expect ragged_timeline().chart(1, 1000) == """
     cycle           10
