@@ -17,7 +17,7 @@ pub fn Timeline.summary(self) -> Text {
     line
   })
 
-  heading = "{@cycles.with_commas()} cycles on a grid of {@design.rows}x{@design.columns}\n"
+  heading = "{@cycles.with_noun("cycle")} on a grid of {@design.rows}x{@design.columns}\n"
   heading + unicode.format_table(lines, [:left, :right, :right, :left])
 }
 
