@@ -25,3 +25,14 @@ test "tiles cover an axis with no gap or overlap" {
   expect covered == axis.size
   expect not axis.has(-1) and not axis.has(axis.tiles())
 }
+
+test "the default design is the one in the README" {
+  expect Design {} == Design {
+    rows: 32,
+    columns: 32,
+    tile_height: 128,
+    weight_banks: 2,
+    accumulators: 2,
+    accumulator_bits: 32,
+  }
+}

@@ -52,6 +52,12 @@ test "a plan stores every tile" {
   expect Program.plan(small, shape).tiles_left() == 0
 }
 
+test "a plan is empty if any size is 0, however large the others are" {
+  huge = 1 << 56
+  (rows, depth, columns) = each((0, huge, huge), (huge, 0, huge), (huge, huge, 0))
+  expect Program.plan(small, Shape { rows, depth, columns }).schedule.steps.is_empty()
+}
+
 test "a plan doesn't load the weights that are already there" {
   plan = Program.plan(small, Shape { rows: 9, depth: 2, columns: 4 })
   expect plan.schedule.steps.count(step => step is :load(_)) == 2
