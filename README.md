@@ -70,7 +70,7 @@ by_hand.store(accumulator: 0)
 | `accumulate` | The same, but adds to the accumulator | The weights | One for each row |
 | `store` | Copies the accumulator to the product, and empties it | The last sum, `rows + columns - 1` cycles after the last row went in | One for each row |
 
-Loads, streams and stores have a unit each, and overlap where they can. `program.schedule.steps` says when each starts. Tiles may come in any order, but a call that would spoil the product fails with a `Refusal`: a store with a contribution missing, say, or one added twice.
+Loads, streams and stores have a unit each, which runs them one at a time and in order. The three units work side by side. `program.schedule.steps` says when each starts. Tiles may come in any order, but a call that would spoil the product fails with a `Refusal`: a store with a contribution missing, say, or one added twice.
 
 ## Looking at a run
 
@@ -83,7 +83,7 @@ Loads, streams and stores have a unit each, and overlap where they can. `program
 | `timeline.summary()`, `chart(from, until)`, `film(from, until)` | Text: totals, a line for each cell, or a frame for each cycle. |
 | `Simulation.new(program, left, right)` | The grid itself. `step()` runs a cycle, `cell(row, column)` shows a cell's value, weight and sum, and `finish()` returns the product. |
 
-On one core of a recent Xeon and the default design, `run` multiplies 2,001 by 2,048 by 2,001 in about 0.2 s. It does 10,000 by 2,048 by 10,000 in about 6 s and 1.2 GB, most of which is the product. bench/main.stet times these. A program keeps every instruction, so small grids and short tiles cost more time and memory. A `Simulation` does about 200 million cell-cycles a second.
+On one core of a recent Xeon and the default design, `run` multiplies 2,001 by 2,048 by 2,001 in about 0.2 s. It does 10,000 by 2,048 by 10,000 in about 6 s and 1.2 GB, most of which is the product. bench/main.stet times these. A program keeps every instruction, so small grids and short tiles cost more time and memory. A `Simulation` does about 200 million cell-cycles a second, and keeps about 10 bytes for each cell, so use a `Timeline` for the largest grids.
 
 ## What's proved, and what's tested
 
@@ -91,7 +91,7 @@ Proved, for every design, program and pair of matrices:
 - **The product.** Each entry that `run` returns is the ordinary product's, wrapped to the accumulator's width, and `wrapped` counts just those that didn't fit. That covers cutting ragged tiles, packing them and the vector code, whose own sums never overflow. `run` fails only if the shapes don't match or a tile is left unstored. The claims are in systolic.stet, and their terms are in product.stet, exact.stet and design.stet.
 - **Weights.** When a row is in a cell, its bank holds the tile that it needs. That tile's load has finished, and no other load of the bank has changed the cell since.
 - **Stores.** A stored tile got each of its contributions exactly once since its multiply, over all of its rows, and nothing else. The store starts after all those sums have arrived, and ends before its accumulator is used again. No tile is stored twice.
-- **Waiting.** No instruction could start a cycle sooner without breaking the table above, given its bank and its accumulator.
+- **Waiting.** No instruction could start a cycle sooner without breaking the table above or its unit's order, given its bank and its accumulator. The table waits for whole tiles, so a processor that tracked single rows could wait less.
 - **Calls.** A call is accepted exactly when what it names exists and it can't spoil or repeat a tile. It then adds the one instruction that was asked for, and a refused call leaves the program as it was. A plan that's returned stores every tile.
 
 The proofs stop in two places. They're about calls that return, so they don't rule out a panic. And those on weights, stores and waiting (proved.stet and schedule.stet) are about the cycles in the schedule, and not about the `Simulation` that follows it.
@@ -99,9 +99,10 @@ The proofs stop in two places. They're about calls that return, so they don't ru
 Only tested:
 - `Simulation` gives the schoolbook product, and each cell shows the right row, value, weight and sum on every cycle. That's tried on planned and random programs, ragged and empty sizes, and any accumulator width.
 - `run` and `Program.plan` don't panic on those inputs.
-- The table's waits are the ones that a grid really needs, and loads take the banks in turn, by comparison with a model that watches markers cross a grid.
-- A plan takes the accumulators in turn, doesn't reload the weights that are there, and keeps the default grid fed. Nothing says that it's the fastest program.
-- The timeline agrees with the simulation for every cell and cycle, each wait goes to the first of its causes, and the tallies add up.
+- The table's waits last just as long as the rows, loads and stores that they wait for, and loads take the banks in turn, by comparison with a model that watches markers cross a grid.
+- A plan takes the accumulators in turn, doesn't load the same weights twice in a row, and keeps the default grid fed. Nothing says that it's the fastest program.
+- The timeline agrees with the simulation for every cell and cycle, each wait goes to the first of its causes, and the tallies add up, even on the largest grid.
+- Spare banks and accumulators, and matrices with no entries, cost little. Planning, running and drawing a job of 50,000 passes stay within a limit on time.
 - Which `Refusal` or `RunError` you get, the text of the pictures, and building and reading a `Matrix`.
 
-Checked at run time: a `Design` field that's out of range is a panic, as is asking for a cell, a cycle or an entry that doesn't exist, or giving `Matrix.new` the wrong number of entries. So is any index or overflow that the compiler couldn't rule out.
+Checked at run time: a `Design` field that's out of range is a panic, as is asking for a cell, a cycle or an entry that doesn't exist, or giving `Matrix.new` the wrong number of entries, or a picture a `from` that's after its `until`. So is any index or overflow that the compiler couldn't rule out, as with more than 2^56 tiles or 2^63 cycles.
