@@ -1,6 +1,6 @@
 import ./design { Count, Shape, Side }
 import ./helpers { Case, expect_cheap, expect_panic }
-import ./schedule { Pass, Step }
+import ./schedule { Pass }
 import ./simulation { Simulation }
 
 fn history(timeline: Timeline, row: Size, column: Size) -> Text {
@@ -127,76 +127,83 @@ test "the timeline says what each simulated cell did" (case: Case, is_planned: B
   expect simulation.cycles_run == timeline.cycles
 }
 
-// Whether a load or a store has rows of the earlier steps to wait for on this cycle. A load waits
-// for those of its bank to leave the top row, and a store for its own to be in the accumulator.
-fn waits_for_rows(design: Design, earlier: [Step], step: Step, cycle: Int) -> Bool {
-  earlier.any(other => {
-    :pass(pass) = other else return false
-    last_row_diagonal = cycle - (pass.start + pass.height - 1)
-    match step {
-      :load(load) => load.bank == pass.bank and last_row_diagonal < design.columns
-      :store(store) =>
-        store.accumulator == pass.accumulator and last_row_diagonal < design.rows + design.columns
-      :pass(_) => false
-    }
-  })
+// A load or a store, and the last pass before it that used its bank or its accumulator.
+data Job { end: Int, awaited: Pass? }
+
+// Whether the last row that the job waits for has yet to reach this diagonal.
+fn Job.waits_for_rows(self, diagonal: Int, cycle: Int) -> Bool {
+  @awaited is some(pass) and cycle - (pass.start + pass.height - 1) < diagonal
 }
 
-// A load or a store, and where it is among the steps.
-data Job { at: Size, end: Int }
+// The time before, between or after passes, and the jobs that may be unfinished in it.
+data Gap {
+  previous: Pass? = none,
+  next: Pass? = none,
+  loads: List<Job> = [],
+  stores: List<Job> = [],
+}
 
-// Every reason that a cell has to wait on this cycle, in the order that NOTES.md gives them.
-fn causes(program: Program, diagonal: Int, cycle: Int) -> List<Activity> {
-  design = program.schedule.design
-  steps = program.schedule.steps
-  var loads = List<Job>(), stores = List<Job>(), store_accumulators = List<Size>()
-  var previous: Pass? = none, next: Pass? = none
-  for at, step in steps {
+fn gaps_in(program: Program) -> List<Gap> {
+  var gaps = List<Gap>(), gap = Gap {}, passes = List<Pass>()
+  for step in program.schedule.steps {
     match step {
-      :load(load) => loads.push(Job { at, end: load.start + design.rows })
-      :store(store) => {
-        stores.push(Job { at, end: store.start + store.height })
-        store_accumulators.push(store.accumulator)
-      }
+      :load(load) => gap.loads.push(Job {
+        end: load.start + program.schedule.design.rows,
+        awaited: passes.last_where(pass => pass.bank == load.bank),
+      })
+      :store(store) => gap.stores.push(Job {
+        end: store.start + store.height,
+        awaited: passes.last_where(pass => pass.accumulator == store.accumulator),
+      })
       :pass(pass) => {
-        if pass.start + diagonal > cycle {
-          next = pass
-          break
-        }
-
-        previous = pass
+        gaps.push(Gap { ..gap, next: pass })
+        passes.push(pass)
+        gap.previous = pass
+        gap.loads.retain(job => pass.start < job.end)
+        gap.stores.retain(job => pass.start < job.end)
       }
     }
   }
 
-  var found = List<Activity>()
-  time = if previous is not none and next is not none { cycle - diagonal } else { cycle }
-  if next is some(pass) {
+  gaps + [gap]
+}
+
+// Every reason that a cell has to wait on this cycle, in the order that NOTES.md gives them.
+fn causes(design: Design, gaps: [Gap], diagonal: Int, cycle: Int) -> List<Activity> {
+  gap = gaps[
+    gaps.partition_point(each => each.next is some(pass) and pass.start + diagonal <= cycle)
+  ]
+  var stores = copy gap.stores, found = List<Activity>()
+  time = if gap.previous is not none and gap.next is not none { cycle - diagonal } else { cycle }
+  if gap.next is some(pass) {
     // A pass waits for its accumulator's last store, and so for the stores ahead of that.
-    stores.truncate(
-      (store_accumulators.find_last_where(each => each == pass.accumulator) else -1) + 1
-    )
-    if (loads + stores).any(job => waits_for_rows(design, steps[..job.at], steps[job.at], time)) {
+    own_store = stores.find_last_where(job => job.awaited?.accumulator == pass.accumulator)
+    stores.truncate((own_store else -1) + 1)
+
+    // A load waits for rows to leave the top row, and a store for them to be in the accumulator.
+    if gap.loads.any(job => job.waits_for_rows(design.columns, time))
+        or stores.any(job => job.waits_for_rows(design.rows + design.columns, time)) {
       found.push(:draining)
     }
-  } else if previous is some(pass) {
+  } else if gap.previous is some(pass) {
     if time < pass.start + pass.height + design.rows + design.columns - 1 { found.push(:draining) }
   }
 
-  if loads.any(job => time < job.end) { found.push(:loading) }
+  if gap.loads.any(job => time < job.end) { found.push(:loading) }
   if stores.any(job => time < job.end) { found.push(:storing) }
-  if next is some(pass) and pass.start <= time { found.push(:filling) }
+  if gap.next is some(pass) and pass.start <= time { found.push(:filling) }
   found
 }
 
 fn expect_first_causes(program: Program) {
   timeline = Timeline.new(program)
+  gaps = gaps_in(program)
   (rows, columns) = (timeline.design.rows, timeline.design.columns)
   for (row, column) in [(0, 0), (rows - 1, 0), (rows - 1, columns - 1)] {
     for cycle in 0..timeline.cycles {
       activity = timeline.activity(row, column, cycle)
       if activity is :working | :padding { continue }
-      expect causes(program, row + column, cycle).first() == activity
+      expect causes(timeline.design, gaps, row + column, cycle).first() == activity
     }
   }
 }
