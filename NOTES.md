@@ -1,12 +1,7 @@
 # Notes
 
 ## Open questions
-- SPEC.md doesn't say what happens to a sum that's too large for "the stated accumulator width". Here it wraps, as two's complement hardware does, and the result counts the entries that wrapped. Saturating would make the answer depend on the order of a program's instructions.
-- "Small integers" are taken to be signed bytes, from -128 to 127.
-- "A store waits" could also mean that a store written before some of its contributions is held until they're written. Here such a store is refused, and one that's written after them waits for them to leave the grid.
-- Should a multiply overlap its accumulator's store? Here it waits until the whole tile is stored. It could start sooner by the stored tile's height plus the grid's `rows`, with its sums landing just behind the store, and the product would be the same. That would remove most of the `storing` that's shown between passes.
-- Should a pass be able to name its bank? Here it uses the latest load, so a plan may load weights that another bank still holds.
-- Should `weight_banks` and `accumulators` have a limit, or a way to say "unlimited"? Here they have neither. Each costs some tens of bytes even if it's unused, so a million is fine, and billions run out of memory.
+None.
 
 ## Rules that must always hold
 1. My product is what ordinary integer multiplication gives at the accumulator's width, whatever the sizes of my matrices and whichever accepted program I run.
@@ -15,8 +10,16 @@
 4. Every cycle of every cell is accounted for once, and the account is what the cell really did.
 5. No instruction waits longer than README.md's table and its unit's order require, so the idle time that I see is the design's.
 6. An instruction that's refused leaves my program as it was.
+7. Each figure in a comparison is exactly what I get by building that size's plan and looking at its timeline and instructions.
+8. The best plan never takes more cycles than `Program.plan`, or than any grouped plan that the design allows.
+9. Every grouped plan stores every tile, and gives the same product and count of wrapped entries as `Program.plan`.
 
 ## Other rules
+- Inputs are signed bytes. A sum that's too large for the accumulator wraps, as in two's complement, and the result counts the entries that wrapped.
+- A store that's written before one of its contributions is refused. One that's written after them waits for them to leave the grid.
+- A multiply waits for its accumulator's whole store.
+- A pass uses the latest load, and doesn't name a bank. So a plan may load weights that another bank still holds.
+- Banks and accumulators have no limit but memory.
 - A short last tile of rows streams only the rows that it has. Padding comes only from the depth and the columns.
 - A load takes its full time even for a ragged tile, and may be repeated or left unused.
 - Each tile of the product is computed and stored once, and `run` and `Simulation.new` refuse a program that leaves one unstored.
@@ -24,3 +27,8 @@
 - A gap between two streams keeps its cause as it marches through the grid, so a cell may show `loading` some cycles after that load has ended. The grid is only `filling` at the start of a program.
 - When a wait has several causes, its cycles go first to draining, then to loading, then to storing. Between passes, draining is a cause while a load or a store that the pass waits for has rows to wait for, even if its unit is busy too.
 - A simulated cell shows its sum before any wrapping.
+- A grouped plan takes the column tiles in order, and within each the row tiles in order, a group at a time. The last group may be short, and none spans two column tiles. For each depth tile in order, it loads the weights unless they're the latest load, and streams the group's row tiles past them in order. A tile's store directly follows its last pass.
+- In a grouped plan, tiles take all of the design's accumulators in turn as they're begun, from 0, carrying on across groups and column tiles.
+- A group size below 1 or above the number of accumulators is refused, even for an empty shape. One above the number of row tiles makes one group, and size 1 gives `Program.plan`.
+- A comparison has the sizes from 1 to the number of accumulators or of row tiles, whichever is less, and always size 1. The best has the fewest cycles, then the fewest loads, then the smallest size.
+- A comparison's memory doesn't grow with the number of instructions. On the default design, 100,000x2,048x20,000 takes under 100 MB, and no longer than planning it once.
