@@ -2,7 +2,8 @@
 //
 // A program may visit the tiles in any order, but an instruction that would spoil the product is
 // refused. So every complete program for the same matrices gives the same answer.
-import ./design { Design, Shape, Tiling }
+import ./design { Count, Design, Shape, Tiling }
+import ./order { each_instruction }
 import ./rules {
   held_in, is_whole, keeps_the_rules, last_load, may_store, stored_tiles, times_added,
 }
@@ -291,48 +292,52 @@ pub fn Program.plan(design: Design, shape: Shape) -> Program {
   claim result.schedule.design == design and result.tiling.shape() == shape
   claim result.is_complete()
 
-  var program = Program.new(design, shape)
-  if program.tiles_left() == 0 { return program }
-
-  tiling = design.tiling(shape)
-  var accumulator = 0
-  for column in 0..tiling.columns.tiles() {
-    invariant stored_tiles(program.schedule.steps).size == column * tiling.rows.tiles()
-
-    for row in 0..tiling.rows.tiles() {
-      invariant stored_tiles(program.schedule.steps).size == column * tiling.rows.tiles() + row
-
-      program.add_whole_tile(Tile { row, column }, accumulator) catch refusal {
-        panic("the plan is a valid program, but {refusal}")
-      }
-
-      accumulator = (accumulator + 1) % design.accumulators
-    }
-  }
-
-  program
+  Program.in_groups(design, shape, 1)
 }
 
-fn Program.add_whole_tile(edit self, tile: Tile, accumulator: Int) fails Refusal {
-  claim @tiling == old @tiling and @schedule.design == old @schedule.design
+// Each tile of a group needs an accumulator of its own.
+pub data BadGroupSize { size: Int, accumulators: Count }
+
+BadGroupSize is Shown {
+  fn text(self) -> Text {
+    "the group size is {@size}, but must be from 1 to {@accumulators}, the number of accumulators"
+  }
+}
+
+// A complete program, which streams a group of row tiles past each load. That needs fewer loads,
+// but may leave no accumulator free while a group is stored. Size 1 gives `Program.plan`.
+pub fn Program.grouped_plan(design: Design, shape: Shape, group_size: Int) -> Program
+    fails BadGroupSize {
+  claim succeeds == (1 <= group_size <= design.accumulators)
   claim if succeeds {
-    stored_tiles(@schedule.steps).size == stored_tiles(old @schedule.steps).size + 1
+    result.schedule.design == design and result.tiling.shape() == shape and result.is_complete()
   }
 
-  for depth_tile in 0..@tiling.depth.tiles() {
-    invariant @tiling == old @tiling and @schedule.design == old @schedule.design
-    invariant stored_tiles(@schedule.steps) == stored_tiles(old @schedule.steps)
+  if not 1 <= group_size <= design.accumulators {
+    fail BadGroupSize { size: group_size, accumulators: design.accumulators }
+  }
 
-    is_loaded = @schedule.latest_load is some(load)
-      and load.depth_tile == depth_tile
-      and load.column_tile == tile.column
-    if not is_loaded { @load(depth_tile, tile.column) }
-    if depth_tile == 0 {
-      @multiply(tile.row, accumulator)
-    } else {
-      @accumulate(tile.row, accumulator)
+  Program.in_groups(design, shape, group_size)
+}
+
+fn Program.in_groups(design: Design, shape: Shape, group_size: Count) -> Program {
+  claim result.schedule.design == design and result.tiling.shape() == shape
+  claim result.is_complete()
+
+  var program = Program.new(design, shape)
+  each_instruction(design, shape, group_size, (instruction, stores) => {
+    invariant stored_tiles(program.schedule.steps).size == stores
+    invariant program.schedule.design == design and program.tiling == design.tiling(shape)
+
+    match instruction {
+      :load(depth_tile, column_tile) => program.load(depth_tile, column_tile)
+      :multiply(tile, accumulator) => program.multiply(tile.row, accumulator)
+      :accumulate(tile, accumulator) => program.accumulate(tile.row, accumulator)
+      :store(_, accumulator) => program.store(accumulator)
+    } catch refusal {
+      panic("the plan is a valid program, but {refusal}")
     }
-  }
+  })
 
-  @store(accumulator)
+  program
 }

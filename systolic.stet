@@ -27,6 +27,7 @@ pub type Tiling = design.Tiling
 
 pub type Program = program.Program
 pub type Refusal = program.Refusal
+pub type BadGroupSize = program.BadGroupSize
 pub type Schedule = schedule.Schedule
 pub type Step = schedule.Step
 pub type Load = schedule.Load
