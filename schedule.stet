@@ -38,11 +38,9 @@ pub data Store { start: Cycle, height: Count, accumulator: Size, tile: Tile }
 
 pub type Step = load(Load) | pass(Pass) | store(Store)
 
-// Each Cycle here is the first on which that part is free.
-pub type Schedule {
-  pub readonly design: Design,
-  pub readonly steps: List<Step> = [],
-  pub readonly latest_load: Load? = none,
+// All that decides when the next instruction can start, so a program can be timed without keeping
+// its steps. Each Cycle here is the first on which that part is free.
+internal type Units {
   loader_free: Cycle = 0,
   feeder_free: Cycle = 0,
   storer_free: Cycle = 0,
@@ -50,9 +48,86 @@ pub type Schedule {
   sums_arrived: List<Cycle>,
   accumulator_free: List<Cycle>,
 }
-  claim @bank_free.size == @design.weight_banks
-  claim @sums_arrived.size == @design.accumulators
-    and @accumulator_free.size == @design.accumulators
+
+internal fn Units.new(design: Design) -> Units {
+  Units {
+    bank_free: List<Cycle>.filled(design.weight_banks, 0),
+    sums_arrived: List<Cycle>.filled(design.accumulators, 0),
+    accumulator_free: List<Cycle>.filled(design.accumulators, 0),
+  }
+}
+
+// Loads take the banks in turn.
+internal inline fn Units.start_load(
+  edit self,
+  design: Design,
+  latest_load: Load?,
+  depth_tile: Size,
+  column_tile: Size,
+) -> Load {
+  next_bank = if latest_load is some(latest) { latest.bank + 1 } else { 0 }
+  bank = if next_bank < design.weight_banks { next_bank } else { 0 }
+  start = max(@loader_free, @bank_free[bank])
+  @loader_free = start + design.rows
+  Load { start, bank, depth_tile, column_tile }
+}
+
+// A pass uses the weights of the latest load.
+internal inline fn Units.start_pass(
+  edit self,
+  design: Design,
+  latest_load: Load?,
+  row_tile: Size,
+  height: Count,
+  accumulator: Size,
+  is_first: Bool,
+) -> Pass {
+  load = latest_load else panic("a pass follows a load")
+  start = max(max(@feeder_free, @loader_free), @accumulator_free[accumulator])
+  tile = Tile { row: row_tile, column: load.column_tile }
+  pass = Pass {
+    start,
+    height,
+    bank: load.bank,
+    accumulator,
+    tile,
+    depth_tile: load.depth_tile,
+    is_first,
+  }
+
+  @feeder_free = start + height
+  @bank_free[load.bank] = pass.bank_free(design)
+  @sums_arrived[accumulator] = pass.sums_arrived(design)
+  pass
+}
+
+internal inline fn Units.start_store(
+  edit self,
+  tile: Tile,
+  height: Count,
+  accumulator: Size,
+) -> Store {
+  start = max(@storer_free, @sums_arrived[accumulator])
+  @storer_free = start + height
+  @accumulator_free[accumulator] = @storer_free
+  Store { start, height, accumulator, tile }
+}
+
+internal fn Units.drained(self) -> Cycle {
+  @sums_arrived.max() else panic("there's an accumulator")
+}
+
+internal fn Units.cycles(self) -> Cycle { max(@drained(), max(@loader_free, @storer_free)) }
+
+pub type Schedule {
+  pub readonly design: Design,
+  pub readonly steps: List<Step> = [],
+  pub readonly latest_load: Load? = none,
+  units: Units,
+}
+  claim @units.bank_free.size == @design.weight_banks
+  claim @units.sums_arrived.size == @design.accumulators
+    and @units.accumulator_free.size == @design.accumulators
   claim every step in @steps { @is_covered(step) }
   claim every later in 0..@steps.size {
     every earlier in 0..later {
@@ -68,30 +143,30 @@ pub type Schedule {
   }
 
   // No part is marked as busy for longer than some step needs it.
-  claim @loader_free == 0 or any step in @steps {
-    step is :load(load) and @loader_free == load.start + @design.rows
+  claim @units.loader_free == 0 or any step in @steps {
+    step is :load(load) and @units.loader_free == load.start + @design.rows
   }
-  claim @feeder_free == 0 or any step in @steps {
-    step is :pass(pass) and @feeder_free == pass.start + pass.height
+  claim @units.feeder_free == 0 or any step in @steps {
+    step is :pass(pass) and @units.feeder_free == pass.start + pass.height
   }
-  claim @storer_free == 0 or any step in @steps {
-    step is :store(store) and @storer_free == store.start + store.height
+  claim @units.storer_free == 0 or any step in @steps {
+    step is :store(store) and @units.storer_free == store.start + store.height
   }
-  claim every bank, free in @bank_free {
+  claim every bank, free in @units.bank_free {
     free == 0 or any step in @steps {
       step is :pass(pass)
         and pass.bank == bank
         and free == pass.start + pass.height + @design.columns - 1
     }
   }
-  claim every accumulator, arrived in @sums_arrived {
+  claim every accumulator, arrived in @units.sums_arrived {
     arrived == 0 or any step in @steps {
       step is :pass(pass)
         and pass.accumulator == accumulator
         and arrived == pass.start + pass.height + @design.columns - 1 + @design.rows
     }
   }
-  claim every accumulator, free in @accumulator_free {
+  claim every accumulator, free in @units.accumulator_free {
     free == 0 or any step in @steps {
       step is :store(store)
         and store.accumulator == accumulator
@@ -126,43 +201,34 @@ spec fn is_safe_start(design: Design, earlier: Step, later: Step, start: Int) ->
 // Whether each part that a step uses is marked as busy until the step is done with it.
 spec fn Schedule.is_covered(self, step: Step) -> Bool {
   match step {
-    :load(load) => @loader_free >= load.start + @design.rows
+    :load(load) => @units.loader_free >= load.start + @design.rows
     :pass(pass) => {
       end = pass.start + pass.height
-      pass.bank < @bank_free.size
-        and pass.accumulator < @sums_arrived.size
-        and @feeder_free >= end
-        and @bank_free[pass.bank] >= end + @design.columns - 1
-        and @sums_arrived[pass.accumulator] >= end + @design.columns - 1 + @design.rows
+      pass.bank < @units.bank_free.size
+        and pass.accumulator < @units.sums_arrived.size
+        and @units.feeder_free >= end
+        and @units.bank_free[pass.bank] >= end + @design.columns - 1
+        and @units.sums_arrived[pass.accumulator] >= end + @design.columns - 1 + @design.rows
     }
     :store(store) => {
       end = store.start + store.height
-      store.accumulator < @accumulator_free.size
-        and @storer_free >= end
-        and @accumulator_free[store.accumulator] >= end
+      store.accumulator < @units.accumulator_free.size
+        and @units.storer_free >= end
+        and @units.accumulator_free[store.accumulator] >= end
     }
   }
 }
 
 internal fn Schedule.new(design: Design) -> Schedule {
-  Schedule {
-    design,
-    bank_free: List<Cycle>.filled(design.weight_banks, 0),
-    sums_arrived: List<Cycle>.filled(design.accumulators, 0),
-    accumulator_free: List<Cycle>.filled(design.accumulators, 0),
-  }
+  Schedule { design, units: Units.new(design) }
 }
 
-// Loads take the banks in turn.
 internal fn Schedule.add_load(edit self, depth_tile: Size, column_tile: Size) {
-  bank = if @latest_load is some(latest) { (latest.bank + 1) % @design.weight_banks } else { 0 }
-  load = Load { start: max(@loader_free, @bank_free[bank]), bank, depth_tile, column_tile }
-  @loader_free = load.start + @design.rows
+  load = @units.start_load(@design, @latest_load, depth_tile, column_tile)
   @latest_load = load
   @steps.push(:load(load))
 }
 
-// A pass uses the weights of the latest load.
 internal fn Schedule.add_pass(
   edit self,
   row_tile: Size,
@@ -172,36 +238,18 @@ internal fn Schedule.add_pass(
 ) {
   require @latest_load is not none, accumulator < @design.accumulators
 
-  load = @latest_load else panic("a pass follows a load")
-  start = max(max(@feeder_free, @loader_free), @accumulator_free[accumulator])
-  tile = Tile { row: row_tile, column: load.column_tile }
-  pass = Pass {
-    start,
-    height,
-    bank: load.bank,
-    accumulator,
-    tile,
-    depth_tile: load.depth_tile,
-    is_first,
-  }
-
-  @feeder_free = start + height
-  @bank_free[load.bank] = pass.bank_free(@design)
-  @sums_arrived[accumulator] = pass.sums_arrived(@design)
+  pass = @units.start_pass(@design, @latest_load, row_tile, height, accumulator, is_first)
   @steps.push(:pass(pass))
 }
 
 internal fn Schedule.add_store(edit self, tile: Tile, height: Count, accumulator: Size) {
   require accumulator < @design.accumulators
 
-  start = max(@storer_free, @sums_arrived[accumulator])
-  @storer_free = start + height
-  @accumulator_free[accumulator] = @storer_free
-  @steps.push(:store(Store { start, height, accumulator, tile }))
+  @steps.push(:store(@units.start_store(tile, height, accumulator)))
 }
 
 // The first cycle on which every sum is in its accumulator.
-pub fn Schedule.drained(self) -> Cycle { @sums_arrived.max() else panic("there's an accumulator") }
+pub fn Schedule.drained(self) -> Cycle { @units.drained() }
 
 // The cycles until every instruction has finished.
-pub fn Schedule.cycles(self) -> Cycle { max(@drained(), max(@loader_free, @storer_free)) }
+pub fn Schedule.cycles(self) -> Cycle { @units.cycles() }
