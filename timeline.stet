@@ -5,9 +5,9 @@
 part pictures
 
 import unicode
-import ./design { Design }
+import ./design { Design, Tiling }
 import ./program { Program }
-import ./schedule { Cycle }
+import ./schedule { Cycle, Load, Pass, Store }
 
 // The last four are the reasons for waiting.
 pub table Activity | symbol: Char | meaning: Str {
@@ -41,7 +41,7 @@ fn Tally.add_spans(edit self, spans: [Span], cells: Size) {
 }
 
 // A wait and the pass that ends it, as the top left cell sees them. The last one has no pass.
-data Stretch {
+internal data Stretch {
   previous_end: Cycle?,
   drained: Cycle,
   loaded: Cycle,
@@ -55,6 +55,69 @@ data Stretch {
 
 fn Stretch.is_between_passes(self) -> Bool { @previous_end is not none and @height > 0 }
 
+// Follows a program's steps in order, and works out why each pass waited. It keeps none of them.
+internal type Causes {
+  design: Design,
+  tiling: Tiling,
+  previous_end: Cycle? = none,
+  loader_free: Cycle = 0,
+  bank_free: List<Cycle>,
+  sums_arrived: List<Cycle>,
+
+  // A load or a store is held until the rows that it waits for are out, and so are those that are
+  // behind it in its unit.
+  load_held_until: Cycle = 0,
+  store_held_until: Cycle = 0,
+  accumulator_held_until: List<Cycle>,
+}
+
+internal fn Causes.new(design: Design, tiling: Tiling) -> Causes {
+  Causes {
+    design,
+    tiling,
+    bank_free: List<Cycle>.filled(design.weight_banks, 0),
+    sums_arrived: List<Cycle>.filled(design.accumulators, 0),
+    accumulator_held_until: List<Cycle>.filled(design.accumulators, 0),
+  }
+}
+
+internal inline fn Causes.add_load(edit self, load: Load) {
+  @load_held_until = max(@load_held_until, @bank_free[load.bank])
+  @loader_free = load.start + @design.rows
+}
+
+internal inline fn Causes.add_store(edit self, store: Store) {
+  @store_held_until = max(@store_held_until, @sums_arrived[store.accumulator])
+  @accumulator_held_until[store.accumulator] = @store_held_until
+}
+
+internal inline fn Causes.add_pass(edit self, pass: Pass) -> Stretch {
+  drained = max(@load_held_until, @accumulator_held_until[pass.accumulator])
+  stretch = Stretch {
+    previous_end: @previous_end,
+    drained,
+    loaded: max(drained, @loader_free),
+    start: pass.start,
+    height: pass.height,
+    depth: @tiling.depth.length(pass.depth_tile),
+    width: @tiling.columns.length(pass.tile.column),
+  }
+
+  @previous_end = pass.start + pass.height
+  @bank_free[pass.bank] = pass.bank_free(@design)
+  @sums_arrived[pass.accumulator] = pass.sums_arrived(@design)
+  stretch
+}
+
+internal fn Causes.last_stretch(self, drained: Cycle, cycles: Cycle) -> Stretch {
+  Stretch {
+    previous_end: @previous_end,
+    drained,
+    loaded: max(drained, @loader_free),
+    start: cycles,
+  }
+}
+
 pub type Timeline {
   pub readonly design: Design,
   pub readonly cycles: Cycle,
@@ -63,52 +126,17 @@ pub type Timeline {
 
 pub fn Timeline.new(program: Program) -> Timeline {
   design = program.schedule.design
-  var stretches = List<Stretch>(), previous_end: Cycle? = none
-
-  // A load or a store is held until the rows that it waits for are out, and so are those that are
-  // behind it in its unit.
-  var loader_free = 0, load_held_until = 0, store_held_until = 0
-  var bank_free = List.filled(design.weight_banks, 0)
-  var sums_arrived = List.filled(design.accumulators, 0)
-  var accumulator_held_until = List.filled(design.accumulators, 0)
+  var causes = Causes.new(design, program.tiling), stretches = List<Stretch>()
   for step in program.schedule.steps {
     match step {
-      :load(load) => {
-        load_held_until = max(load_held_until, bank_free[load.bank])
-        loader_free = load.start + design.rows
-      }
-      :store(store) => {
-        store_held_until = max(store_held_until, sums_arrived[store.accumulator])
-        accumulator_held_until[store.accumulator] = store_held_until
-      }
-      :pass(pass) => {
-        drained = max(load_held_until, accumulator_held_until[pass.accumulator])
-        stretches.push(Stretch {
-          previous_end,
-          drained,
-          loaded: max(drained, loader_free),
-          start: pass.start,
-          height: pass.height,
-          depth: program.tiling.depth.length(pass.depth_tile),
-          width: program.tiling.columns.length(pass.tile.column),
-        })
-
-        previous_end = pass.start + pass.height
-        bank_free[pass.bank] = pass.bank_free(design)
-        sums_arrived[pass.accumulator] = pass.sums_arrived(design)
-      }
+      :load(load) => causes.add_load(load)
+      :store(store) => causes.add_store(store)
+      :pass(pass) => stretches.push(causes.add_pass(pass))
     }
   }
 
   cycles = program.schedule.cycles()
-  drained = program.schedule.drained()
-  stretches.push(Stretch {
-    previous_end,
-    drained,
-    loaded: max(drained, loader_free),
-    start: cycles,
-  })
-
+  stretches.push(causes.last_stretch(program.schedule.drained(), cycles))
   Timeline { design, cycles, stretches }
 }
 
@@ -116,7 +144,7 @@ pub fn Timeline.activity(self, row: Size, column: Size, cycle: Cycle) -> Activit
   require row < @design.rows, column < @design.columns, cycle < @cycles
 
   at = @stretches.partition_point(each => each.start + each.height + row + column <= cycle)
-  spans = @spans_in(@stretches[at], row, column)
+  spans = @stretches[at].spans(row, column)
   span = spans.first_where(each => cycle < each.until) else panic("a stretch covers its cycles")
   span.activity
 }
@@ -127,7 +155,7 @@ pub fn Timeline.spans(self, row: Size, column: Size) -> List<Span> {
 
   var spans = List<Span>()
   for stretch in @stretches {
-    for span in @spans_in(stretch, row, column) {
+    for span in stretch.spans(row, column) {
       if span.from == span.until { continue }
       if edit spans.last() is some(last) and last.activity == span.activity {
         last.until = span.until
@@ -148,48 +176,45 @@ pub fn Timeline.cell_tally(self, row: Size, column: Size) -> Tally {
 
 // The sum of every cell's tally.
 pub fn Timeline.tally(self) -> Tally {
-  (rows, columns) = (@design.rows, @design.columns)
   var tally = Tally {}
-  for stretch in @stretches {
-    real_cells = stretch.depth * stretch.width
-    tally.add(:working, i128(stretch.height) * real_cells)
-    tally.add(:padding, i128(stretch.height) * (rows * columns - real_cells))
-    if stretch.is_between_passes() {
-      tally.add_spans(@waits_in(stretch, 0), rows * columns)
-      continue
-    }
-
-    for diagonal in 0..rows + columns - 1 {
-      cells = min(diagonal, rows - 1) - max(diagonal - columns + 1, 0) + 1
-      tally.add_spans(@waits_in(stretch, diagonal), cells)
-    }
-  }
-
+  for stretch in @stretches { tally.add_stretch(stretch, @design) }
   tally
 }
 
-// Some of these may be empty.
-fn Timeline.spans_in(self, stretch: Stretch, row: Size, column: Size) -> [Span; 5] {
-  waits = @waits_in(stretch, row + column)
-  from = waits[3].until
-  activity: Activity = if row < stretch.depth and column < stretch.width {
-    :working
-  } else {
-    :padding
+internal inline fn Tally.add_stretch(edit self, stretch: Stretch, design: Design) {
+  (rows, columns) = (design.rows, design.columns)
+  real_cells = stretch.depth * stretch.width
+  @add(:working, i128(stretch.height) * real_cells)
+  @add(:padding, i128(stretch.height) * (rows * columns - real_cells))
+  if stretch.is_between_passes() {
+    @add_spans(stretch.waits(0), rows * columns)
+    return
   }
 
-  [waits[0], waits[1], waits[2], waits[3], Span { activity, from, until: from + stretch.height }]
+  for diagonal in 0..rows + columns - 1 {
+    cells = min(diagonal, rows - 1) - max(diagonal - columns + 1, 0) + 1
+    @add_spans(stretch.waits(diagonal), cells)
+  }
+}
+
+// Some of these may be empty.
+fn Stretch.spans(self, row: Size, column: Size) -> [Span; 5] {
+  waits = @waits(row + column)
+  from = waits[3].until
+  activity: Activity = if row < @depth and column < @width { :working } else { :padding }
+
+  [waits[0], waits[1], waits[2], waits[3], Span { activity, from, until: from + @height }]
 }
 
 // A gap between two passes marches through the grid as rows do, and keeps the cause that held the
 // feeder up. Before the first pass and after the last, a cause ends for every cell at once.
-fn Timeline.waits_in(self, stretch: Stretch, diagonal: Size) -> [Span; 4] {
-  from = if stretch.previous_end is some(end) { end + diagonal } else { 0 }
-  until = min(stretch.start + diagonal, @cycles)
-  delay = if stretch.is_between_passes() { diagonal } else { 0 }
-  drained = max(stretch.drained + delay, from)
-  loaded = max(stretch.loaded + delay, from)
-  started = max(stretch.start + delay, from)
+fn Stretch.waits(self, diagonal: Size) -> [Span; 4] {
+  from = if @previous_end is some(end) { end + diagonal } else { 0 }
+  until = if @height > 0 { @start + diagonal } else { @start }
+  delay = if @is_between_passes() { diagonal } else { 0 }
+  drained = max(@drained + delay, from)
+  loaded = max(@loaded + delay, from)
+  started = max(@start + delay, from)
   [
     Span { activity: :draining, from, until: drained },
     Span { activity: :loading, from: drained, until: loaded },
