@@ -5,6 +5,7 @@
 
 pub module
 
+import ./comparison
 import ./design
 import ./fast
 import ./matrix
@@ -45,6 +46,9 @@ pub type Timeline = timeline.Timeline
 pub type Activity = timeline.Activity
 pub type Span = timeline.Span
 pub type Tally = timeline.Tally
+
+pub type Comparison = comparison.Comparison
+pub type PlanCost = comparison.PlanCost
 
 // The shape to build a Program for, in order to multiply these matrices.
 pub fn shape_of(left: Matrix<i8>, right: Matrix<i8>) -> Shape fails RunError {

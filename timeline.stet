@@ -28,6 +28,8 @@ pub type Tally { counts: [i128; 6] = [0; 6] }
 
 Tally is Equal
 
+internal fn Tally.new() -> Tally { Tally {} }
+
 pub fn Tally.of(self, activity: Activity) -> i128 { @counts[Int(activity)] }
 
 pub fn Tally.total(self) -> i128 { @counts.sum() }

@@ -1,0 +1,107 @@
+import ./design { Side }
+import ./helpers { Case, expect_cheap }
+import ./program { Program }
+import ./timeline { Activity, Timeline }
+
+const small = Design { rows: 2, columns: 2, tile_height: 2, weight_banks: 1, accumulators: 3 }
+const ragged = Shape { rows: 5, depth: 3, columns: 3 }
+
+fn cycles_and_loads(comparison: Comparison) -> List<(Int, Int)> {
+  comparison.entries.map(entry => (Int(entry.cycles), entry.loads))
+}
+
+test "an entry gives its size, cycles, loads and tally" {
+  comparison = Comparison.new(small, ragged)
+  expect comparison.entries.map(entry => entry.group_size) == [1, 2, 3]
+  expect cycles_and_loads(comparison) == [(59, 12), (47, 8), (36, 4)]
+  expect comparison.entries.map(entry => Activity.all.map(activity => entry.tally.of(activity)))
+    == [[45, 35, 4, 52, 96, 4], [45, 35, 4, 36, 64, 4], [45, 35, 4, 20, 32, 8]]
+  expect comparison.best.group_size == 3 and comparison.cycles_saved() == 23
+}
+
+test "a group hides the loads that a short row tile can't" {
+  comparison = Comparison.new(Design {}, Shape { rows: 129, depth: 2048, columns: 1000 })
+  expect cycles_and_loads(comparison) == [(328_737, 4096), (270_305, 2048)]
+  expect comparison.best.group_size == 2 and comparison.cycles_saved() == 58_432
+}
+
+test "fewer cycles beat fewer loads" {
+  comparison = Comparison.new(Design {}, Shape { rows: 1024, depth: 256, columns: 1024 })
+  expect cycles_and_loads(comparison) == [(262_367, 2048), (270_368, 1024)]
+  expect comparison.best.group_size == 1 and comparison.cycles_saved() == 0
+}
+
+test "a tie in cycles goes to the fewest loads" {
+  design = Design { rows: 128, columns: 128, accumulators: 8 }
+  comparison = Comparison.new(design, Shape { rows: 1024, depth: 2048, columns: 1024 })
+  expect comparison.entries.map(entry => entry.cycles)
+    == [196_480, 131_583, 131_583, 131_583, 131_583, 131_583, 139_711, 131_583]
+  expect comparison.entries.map(entry => entry.loads) == [1024, 512, 384, 256, 256, 256, 256, 128]
+  expect comparison.best.group_size == 8
+}
+
+test "a tie in cycles and loads goes to the smallest size" {
+  shape = Shape { rows: 1024, depth: 32, columns: 1024 }
+  comparison = Comparison.new(Design { accumulators: 4 }, shape)
+  expect cycles_and_loads(comparison) == List.filled(4, (32_991, 32))
+  expect comparison.best.group_size == 1
+}
+
+test "the sizes stop at the number of row tiles, but always include 1" {
+  (rows, depth, columns, sizes) = each((0, 5, 5, 1), (300, 0, 5, 2), (100, 64, 64, 1))
+  comparison = Comparison.new(Design {}, Shape { rows, depth, columns })
+  expect comparison.entries.size == sizes and comparison.best.group_size == 1
+}
+
+test "a shape with nothing to do costs nothing, however large its other sizes are" {
+  huge = 1 << 56
+  (rows, depth, columns) =
+    each((0, 5, 5), (300, 0, 5), (0, huge, huge), (huge, 0, huge), (huge, huge, 0))
+  design = Design { accumulators: each(2, 50_000) }
+  expect_cheap(() => {
+    comparison = Comparison.new(design, Shape { rows, depth, columns })
+    for entry in comparison.entries {
+      expect entry.cycles == 0 and entry.loads == 0 and entry.tally.total() == 0
+    }
+  })
+}
+
+fn built_cost(design: Design, shape: Shape, group_size: Count) -> PlanCost {
+  program = Program.grouped_plan(design, shape, group_size)
+  timeline = Timeline.new(program)
+  loads = program.schedule.steps.count(step => step is :load(_))
+  PlanCost { group_size, cycles: timeline.cycles, loads, tally: timeline.tally() }
+}
+
+fn expect_built_costs(design: Design, shape: Shape) {
+  for entry in Comparison.new(design, shape).entries {
+    expect entry == built_cost(design, shape, entry.group_size)
+  }
+}
+
+test "each figure is what building that plan gives" (case: Case) {
+  expect_built_costs(case.design(), case.shape())
+}
+
+type Height = Int where 1 <= it <= 1 << 53
+
+test "the figures are exact on any grid, however tall the tiles are" (
+  rows: Side,
+  columns: Side,
+  height: Height,
+) {
+  design = Design { rows, columns, tile_height: height }
+  expect_built_costs(design, Shape {
+    rows: 2 * height + 1,
+    depth: rows + 1,
+    columns: 9 * columns + 1,
+  })
+}
+
+test "a comparison keeps no instructions" {
+  expect_cheap(() => {
+    design = Design { rows: 1, columns: 1, tile_height: 1 }
+    comparison = Comparison.new(design, Shape { rows: 500, depth: 500, columns: 1 })
+    expect comparison.entries.map(entry => entry.loads) == [250_000, 125_000]
+  }, megabytes: 1)
+}
