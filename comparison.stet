@@ -1,6 +1,6 @@
 // Compares the grouped plans for one job, without building them.
 import ./design { Count, Design, Shape }
-import ./order { each_instruction }
+import ./order { Order }
 import ./schedule { Cycle, Load, Units }
 import ./timeline { Causes, Tally }
 
@@ -35,35 +35,61 @@ pub fn Comparison.new(design: Design, shape: Shape) -> Comparison {
 // The cycles that the best size saves against size 1, which is `Program.plan`.
 pub fn Comparison.cycles_saved(self) -> Cycle { @entries[0].cycles - @best.cycles }
 
-// Times a plan with the code that Schedule and Timeline use, but keeps none of its steps.
 fn cost_of(design: Design, shape: Shape, group_size: Count) -> PlanCost {
   claim result.group_size == group_size
 
-  tiling = design.tiling(shape)
-  if tiling.tiles_to_store() == 0 {
+  if shape.rows == 0 or shape.depth == 0 or shape.columns == 0 {
     return PlanCost { group_size, cycles: 0, loads: 0, tally: Tally.new() }
   }
 
-  var units = Units.new(design), causes = Causes.new(design, tiling)
-  var latest_load: Load? = none, loads = 0, tally = Tally.new()
-  each_instruction(design, shape, group_size, (instruction, _) => match instruction {
-    :load(depth_tile, column_tile) => {
-      load = units.start_load(design, latest_load, depth_tile, column_tile)
-      causes.add_load(load)
-      latest_load = load
-      loads += 1
+  tiling = design.tiling(shape)
+  var dry_run = DryRun {
+    design,
+    order: Order { tiling, accumulators: design.accumulators, group_size },
+    units: Units.new(design),
+    causes: Causes.new(design, tiling),
+  }
+
+  while dry_run.column < tiling.columns.tiles() { dry_run.add_column() }
+
+  cycles = dry_run.units.cycles()
+  dry_run.tally.add_stretch(dry_run.causes.last_stretch(dry_run.units.drained(), cycles), design)
+  PlanCost { group_size, cycles, loads: dry_run.loads, tally: dry_run.tally }
+}
+
+// A plan that's been timed up to the start of a column tile, with the code that Schedule and
+// Timeline use. It keeps none of the steps.
+type DryRun {
+  design: Design,
+  order: Order,
+  units: Units,
+  causes: Causes,
+  latest_load: Load? = none,
+  column: Size = 0,
+  loads: Int = 0,
+  tally: Tally = Tally.new(),
+}
+
+fn DryRun.add_column(edit self) {
+  (design, order, column) = (@design, @order, @column)
+  order.each_instruction(column, (instruction, _) => match instruction {
+    :load(depth_tile) => {
+      load = @units.start_load(design, @latest_load, depth_tile, column)
+      @causes.add_load(load)
+      @latest_load = load
+      @loads += 1
     }
     :multiply(tile, accumulator) | :accumulate(tile, accumulator) => {
-      height = tiling.rows.length(tile.row)
+      height = order.tiling.rows.length(tile.row)
       is_first = instruction is :multiply(_, _)
-      pass = units.start_pass(design, latest_load, tile.row, height, accumulator, is_first)
-      tally.add_stretch(causes.add_pass(pass), design)
+      pass = @units.start_pass(design, @latest_load, tile.row, height, accumulator, is_first)
+      @tally.add_stretch(@causes.add_pass(pass), design)
     }
-    :store(tile, accumulator) =>
-      causes.add_store(units.start_store(tile, tiling.rows.length(tile.row), accumulator))
+    :store(tile, accumulator) => {
+      height = order.tiling.rows.length(tile.row)
+      @causes.add_store(@units.start_store(tile, height, accumulator))
+    }
   })
 
-  cycles = units.cycles()
-  tally.add_stretch(causes.last_stretch(units.drained(), cycles), design)
-  PlanCost { group_size, cycles, loads, tally }
+  @column += 1
 }

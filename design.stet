@@ -78,11 +78,6 @@ pub fn Tiling.shape(self) -> Shape {
   Shape { rows: @rows.size, depth: @depth.size, columns: @columns.size }
 }
 
-// With no depth there's nothing to add up, so a program has no tiles to store.
-internal fn Tiling.tiles_to_store(self) -> Size {
-  if @depth.size == 0 { 0 } else { @rows.tiles() * @columns.tiles() }
-}
-
 // The depth runs down the grid's rows, since that's the way that sums move.
 pub fn Design.tiling(self, shape: Shape) -> Tiling {
   Tiling {

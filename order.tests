@@ -1,3 +1,4 @@
+import ./design { Design, Shape }
 import ./fast { run }
 import ./helpers { Case, plain_product, random_matrix }
 import ./program { BadGroupSize, Program }

@@ -3,7 +3,7 @@
 // A program may visit the tiles in any order, but an instruction that would spoil the product is
 // refused. So every complete program for the same matrices gives the same answer.
 import ./design { Count, Design, Shape, Tiling }
-import ./order { each_instruction }
+import ./order { Order }
 import ./rules {
   held_in, is_whole, keeps_the_rules, last_load, may_store, stored_tiles, times_added,
 }
@@ -325,19 +325,28 @@ fn Program.in_groups(design: Design, shape: Shape, group_size: Count) -> Program
   claim result.is_complete()
 
   var program = Program.new(design, shape)
-  each_instruction(design, shape, group_size, (instruction, stores) => {
-    invariant stored_tiles(program.schedule.steps).size == stores
-    invariant program.schedule.design == design and program.tiling == design.tiling(shape)
+  if program.tiles_left() == 0 { return program }
 
-    match instruction {
-      :load(depth_tile, column_tile) => program.load(depth_tile, column_tile)
-      :multiply(tile, accumulator) => program.multiply(tile.row, accumulator)
-      :accumulate(tile, accumulator) => program.accumulate(tile.row, accumulator)
-      :store(_, accumulator) => program.store(accumulator)
-    } catch refusal {
-      panic("the plan is a valid program, but {refusal}")
-    }
-  })
+  tiling = design.tiling(shape)
+  order = Order { tiling, accumulators: design.accumulators, group_size }
+  for column in 0..tiling.columns.tiles() {
+    invariant program.schedule.design == design and program.tiling == tiling
+    invariant stored_tiles(program.schedule.steps).size == column * tiling.rows.tiles()
+
+    order.each_instruction(column, (instruction, stores) => {
+      invariant program.schedule.design == design and program.tiling == tiling
+      invariant stored_tiles(program.schedule.steps).size == column * tiling.rows.tiles() + stores
+
+      match instruction {
+        :load(depth_tile) => program.load(depth_tile, column)
+        :multiply(tile, accumulator) => program.multiply(tile.row, accumulator)
+        :accumulate(tile, accumulator) => program.accumulate(tile.row, accumulator)
+        :store(_, accumulator) => program.store(accumulator)
+      } catch refusal {
+        panic("the plan is a valid program, but {refusal}")
+      }
+    })
+  }
 
   program
 }
