@@ -50,7 +50,9 @@ fn cost_of(design: Design, shape: Shape, group_size: Count) -> PlanCost {
     causes: Causes.new(design, tiling),
   }
 
-  while dry_run.column < tiling.columns.tiles() { dry_run.add_column() }
+  // A ragged last column tile has more padding, so it's never a repeat of the others.
+  dry_run.add_whole_columns(until: shape.columns / design.columns)
+  if dry_run.column < tiling.columns.tiles() { dry_run.add_column() }
 
   cycles = dry_run.units.cycles()
   dry_run.tally.add_stretch(dry_run.causes.last_stretch(dry_run.units.drained(), cycles), design)
@@ -92,4 +94,48 @@ fn DryRun.add_column(edit self) {
   })
 
   @column += 1
+}
+
+// Most plans soon settle into a rhythm that repeats every few column tiles. This finds it by
+// Brent's method, which keeps just one earlier state, and then counts the repeats without following
+// them.
+fn DryRun.add_whole_columns(edit self, until: Size) {
+  var kept: DryRun? = none, next_to_keep = 1
+  while @column < until {
+    @add_column()
+    if kept is some(earlier) and @is_repeat_of(earlier) {
+      @repeat_since(earlier, times: (until - @column) / (@column - earlier.column))
+    }
+
+    if @column >= next_to_keep and @has_used_every_part() {
+      kept = self
+      next_to_keep = 2 * @column
+    }
+  }
+}
+
+// Until then there's no repeat to find, so spare parts aren't worth copying.
+fn DryRun.has_used_every_part(self) -> Bool {
+  @loads >= @design.weight_banks and @column * @order.tiling.rows.tiles() >= @design.accumulators
+}
+
+// Whether all that affects the next instructions is as it was, but later. Whole column tiles have
+// the same instructions, and only differences between cycles matter, so the same will happen again.
+fn DryRun.is_repeat_of(self, earlier: DryRun) -> Bool {
+  delay = @units.feeder_free - earlier.units.feeder_free
+  @latest_load?.bank == earlier.latest_load?.bank
+    and @order.first_accumulator(@column) == @order.first_accumulator(earlier.column)
+    and @units == earlier.units.delayed(delay)
+    and @causes == earlier.causes.delayed(delay)
+}
+
+// This leaves `latest_load` alone, since a column tile begins with a load, which only needs its
+// bank.
+fn DryRun.repeat_since(edit self, earlier: DryRun, times: Size) {
+  delay = times * (@units.feeder_free - earlier.units.feeder_free)
+  @units = @units.delayed(delay)
+  @causes = @causes.delayed(delay)
+  @column += times * (@column - earlier.column)
+  @loads += times * (@loads - earlier.loads)
+  @tally.repeat_since(earlier.tally, times)
 }

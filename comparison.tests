@@ -105,3 +105,49 @@ test "a comparison keeps no instructions" {
     expect comparison.entries.map(entry => entry.loads) == [250_000, 125_000]
   }, megabytes: 1)
 }
+
+type Few = Int where 1 <= it <= 6
+type Many = Int where 1 <= it <= 60
+
+test "each figure is what building that plan gives, when there are columns enough to repeat" (
+  grid: (Few, Few),
+  tile_height: Few,
+  weight_banks: Few,
+  accumulators: Few,
+  rows_and_depth: (Few, Few),
+  columns: Many,
+) {
+  design = Design { rows: grid.0, columns: grid.1, tile_height, weight_banks, accumulators }
+  expect_built_costs(design, Shape {
+    rows: 2 * rows_and_depth.0 - 1,
+    depth: 2 * rows_and_depth.1 - 1,
+    columns: 2 * columns - 1,
+  })
+}
+
+// The loader is a cycle quicker than the feeder, so it gains on it until it has filled the banks.
+test "a rhythm that takes many columns to settle isn't counted as repeating before it does" {
+  design = Design {
+    rows: 9,
+    columns: 1,
+    tile_height: 10,
+    weight_banks: each(2, 3, 5),
+    accumulators: each(1, 3, 8),
+  }
+
+  expect_built_costs(design, Shape {
+    rows: each(10, 19),
+    depth: each(9, 18),
+    columns: each(1, 2, 9, 40, 131),
+  })
+}
+
+test "the repeats of a rhythm are counted, and not followed" {
+  expect_cheap(() => {
+    comparison = Comparison.new(Design {}, Shape { rows: 256, depth: 256, columns: 32 << 40 })
+
+    // The grid is fed from its first row to its last, by 16 passes for each column tile.
+    expect cycles_and_loads(comparison)[0] == (32 + (16 << 40) * 128 + 63 + 128, 16 << 40)
+    expect comparison.entries[1].tally.of(:working) == i128(256 * 256) * (32 << 40)
+  })
+}

@@ -42,7 +42,7 @@ pub type Step = load(Load) | pass(Pass) | store(Store)
 // its steps. Each Cycle here is the first on which that part is free.
 internal type Units {
   loader_free: Cycle = 0,
-  feeder_free: Cycle = 0,
+  internal readonly feeder_free: Cycle = 0,
   storer_free: Cycle = 0,
   bank_free: List<Cycle>,
   sums_arrived: List<Cycle>,
@@ -111,6 +111,21 @@ internal inline fn Units.start_store(
   @storer_free = start + height
   @accumulator_free[accumulator] = @storer_free
   Store { start, height, accumulator, tile }
+}
+
+internal fn Units.delayed(self, delay: Cycle) -> Units {
+  Units {
+    loader_free: @loader_free + delay,
+    feeder_free: @feeder_free + delay,
+    storer_free: @storer_free + delay,
+    bank_free: all_delayed(@bank_free, delay),
+    sums_arrived: all_delayed(@sums_arrived, delay),
+    accumulator_free: all_delayed(@accumulator_free, delay),
+  }
+}
+
+internal fn all_delayed(cycles: [Cycle], delay: Cycle) -> List<Cycle> {
+  List<Cycle>.filled_by(cycles.size, at => cycles[at] + delay)
 }
 
 internal fn Units.drained(self) -> Cycle {

@@ -7,7 +7,7 @@ part pictures
 import unicode
 import ./design { Design, Tiling }
 import ./program { Program }
-import ./schedule { Cycle, Load, Pass, Store }
+import ./schedule { Cycle, Load, Pass, Store, all_delayed }
 
 // The last four are the reasons for waiting.
 pub table Activity | symbol: Char | meaning: Str {
@@ -40,6 +40,13 @@ fn Tally.add(edit self, activity: Activity, count: i128) { @counts[Int(activity)
 
 fn Tally.add_spans(edit self, spans: [Span], cells: Size) {
   for span in spans { @add(span.activity, i128(cells) * (span.until - span.from)) }
+}
+
+// Counts what's been added since it was `earlier`, that many times more.
+internal fn Tally.repeat_since(edit self, earlier: Tally, times: Size) {
+  for activity in Activity.all {
+    @add(activity, times * (@of(activity) - earlier.of(activity)))
+  }
 }
 
 // A wait and the pass that ends it, as the top left cell sees them. The last one has no pass.
@@ -109,6 +116,20 @@ internal inline fn Causes.add_pass(edit self, pass: Pass) -> Stretch {
   @bank_free[pass.bank] = pass.bank_free(@design)
   @sums_arrived[pass.accumulator] = pass.sums_arrived(@design)
   stretch
+}
+
+internal fn Causes.delayed(self, delay: Cycle) -> Causes {
+  Causes {
+    design: @design,
+    tiling: @tiling,
+    previous_end: if @previous_end is some(end) { end + delay } else { none },
+    loader_free: @loader_free + delay,
+    bank_free: all_delayed(@bank_free, delay),
+    sums_arrived: all_delayed(@sums_arrived, delay),
+    load_held_until: @load_held_until + delay,
+    store_held_until: @store_held_until + delay,
+    accumulator_held_until: all_delayed(@accumulator_held_until, delay),
+  }
 }
 
 internal fn Causes.last_stretch(self, drained: Cycle, cycles: Cycle) -> Stretch {
