@@ -1,8 +1,9 @@
 // Compares the grouped plans for one job, without building them.
+import unicode
 import ./design { Count, Design, Shape }
 import ./order { Order }
 import ./schedule { Cycle, Load, Units }
-import ./timeline { Causes, Tally }
+import ./timeline { Activity, Causes, Tally }
 
 // What the grouped plan of one size costs.
 pub data PlanCost { group_size: Count, cycles: Cycle, loads: Int, tally: Tally }
@@ -34,6 +35,35 @@ pub fn Comparison.new(design: Design, shape: Shape) -> Comparison {
 
 // The cycles that the best size saves against size 1, which is `Program.plan`.
 pub fn Comparison.cycles_saved(self) -> Cycle { @entries[0].cycles - @best.cycles }
+
+// A table with a line for each size.
+Comparison is Shown {
+  fn text(self) -> Text {
+    var heading: List<Text> = ["size", "cycles", "loads"]
+    for activity in Activity.all { heading.push(activity.name) }
+    var lines = [heading].list()
+    for entry in @entries {
+      var line: List<Text> = [
+        entry.group_size.with_commas(),
+        entry.cycles.with_commas(),
+        entry.loads.with_commas(),
+      ]
+
+      for activity in Activity.all { line.push(entry.tally.share(activity)) }
+      if entry.group_size == @best.group_size { line.push("<- best") }
+      lines.push(line)
+    }
+
+    saved: Text = if @cycles_saved() == 0 {
+      "no cycles"
+    } else {
+      @cycles_saved().with_noun("cycle")
+    }
+
+    unicode.format_table(lines, List.filled(heading.size, unicode.Align.right))
+      + "The best size saves {saved} against size 1.\n"
+  }
+}
 
 fn cost_of(design: Design, shape: Shape, group_size: Count) -> PlanCost {
   claim result.group_size == group_size

@@ -151,3 +151,47 @@ test "the repeats of a rhythm are counted, and not followed" {
     expect comparison.entries[1].tally.of(:working) == i128(256 * 256) * (32 << 40)
   })
 }
+
+test "the text has a line for each size, marks the best, and says what it saves" {
+  expect "{Comparison.new(small, ragged)}" == """
+    size  cycles  loads  working  padding  filling  draining  loading  storing
+       1      59     12    19.1%    14.8%     1.7%     22.0%    40.7%     1.7%
+       2      47      8    23.9%    18.6%     2.1%     19.1%    34.0%     2.1%
+       3      36      4    31.3%    24.3%     2.8%     13.9%    22.2%     5.6%  <- best
+    The best size saves 23 cycles against size 1.
+
+    """
+}
+
+test "a share is rounded as in that plan's summary" (case: Case) {
+  (design, shape) = (case.design(), case.shape())
+  lines = Comparison.new(design, shape).text().lines().map(line => copy line)
+  for size in 1..lines.size - 1 {
+    summary = Timeline.new(Program.grouped_plan(design, shape, size)).summary()
+    expect lines[size].words().filter(word => word.ends_with("%"))
+      == summary.words().filter(word => word.ends_with("%"))
+  }
+}
+
+test "the text says so if the best size saves no cycles" {
+  text = Comparison.new(Design {}, Shape { rows: 1024, depth: 256, columns: 1024 }).text()
+  expect text.lines()[1].ends_with("<- best") and text.count("<- best") == 1
+  expect text.ends_with("\nThe best size saves no cycles against size 1.\n")
+}
+
+test "a best size that only saves loads saves no cycles" {
+  comparison =
+    Comparison.new(Design { accumulators: 4 }, Shape { rows: 256, depth: 64, columns: 64 })
+  expect comparison.best.group_size == 2
+  expect comparison.text().ends_with("\nThe best size saves no cycles against size 1.\n")
+}
+
+test "an empty shape has shares of 0.0%" {
+  expect Comparison.new(Design {}, Shape { rows: 300, depth: 0, columns: 5 }).text() == """
+    size  cycles  loads  working  padding  filling  draining  loading  storing
+       1       0      0     0.0%     0.0%     0.0%      0.0%     0.0%     0.0%  <- best
+       2       0      0     0.0%     0.0%     0.0%      0.0%     0.0%     0.0%
+    The best size saves no cycles against size 1.
+
+    """
+}

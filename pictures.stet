@@ -1,16 +1,20 @@
 // A timeline as text, for a terminal.
 part of timeline
 
+internal fn Tally.share(self, activity: Activity) -> Text {
+  count = @of(activity)
+  percent = if count == 0 { 0.0 } else { 100.0 * F64(count) / F64(@total()) }
+  "{percent.to_fixed(1)}%"
+}
+
 // Where the cell-cycles went. It's also the key to the symbols in a chart or a film.
 pub fn Timeline.summary(self) -> Text {
   tally = @tally()
   lines = Activity.all.map(activity => {
-    count = tally.of(activity)
-    share = if count == 0 { 0.0 } else { 100.0 * F64(count) / F64(tally.total()) }
     line: List<Text> = [
       "{activity.symbol} {activity.name}",
-      count.text().with_commas(),
-      "{share.to_fixed(1)}%",
+      tally.of(activity).text().with_commas(),
+      tally.share(activity),
       activity.meaning,
     ]
 
