@@ -2,6 +2,7 @@
 //
 // A program may visit the tiles in any order, but an instruction that would spoil the product is
 // refused. So every complete program for the same matrices gives the same answer.
+import ./comparison { Comparison }
 import ./design { Count, Design, Shape, Tiling }
 import ./order { Order }
 import ./rules {
@@ -318,6 +319,15 @@ pub fn Program.grouped_plan(design: Design, shape: Shape, group_size: Int) -> Pr
   }
 
   Program.in_groups(design, shape, group_size)
+}
+
+// The grouped plan of a Comparison's best size. A program with some other order may be faster
+// still.
+pub fn Program.best_plan(design: Design, shape: Shape) -> Program {
+  claim result.schedule.design == design and result.tiling.shape() == shape
+  claim result.is_complete()
+
+  Program.in_groups(design, shape, Comparison.new(design, shape).best.group_size)
 }
 
 fn Program.in_groups(design: Design, shape: Shape, group_size: Count) -> Program {

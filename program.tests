@@ -57,6 +57,7 @@ test "a plan is empty if any size is 0, however large the others are" {
   (rows, depth, columns) = each((0, huge, huge), (huge, 0, huge), (huge, huge, 0))
   expect Program.plan(small, Shape { rows, depth, columns }).schedule.steps.is_empty()
   expect Program.grouped_plan(small, Shape { rows, depth, columns }, 2).schedule.steps.is_empty()
+  expect Program.best_plan(small, Shape { rows, depth, columns }).schedule.steps.is_empty()
 }
 
 test "a plan doesn't load the weights that are already there" {
