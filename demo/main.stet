@@ -1,5 +1,5 @@
 // Compares a few compounds on a tiny grid, and then shows why a larger grid sits idle.
-import systolic { Activity, Design, Matrix, Program, Shape, Timeline }
+import systolic { Activity, Comparison, Design, Matrix, Program, Shape, Timeline }
 import unicode
 
 const names: List<Text> = ["ethanol", "glycine", "urea", "aspirin", "cysteine"]
@@ -32,32 +32,6 @@ fn compare_compounds() {
   Console.print("The whole run, a cell at a time:\n{timeline.chart(0, timeline.cycles)}")
 }
 
-// Keeps each tile of weights in the grid while it feeds every accumulator, to need fewer loads.
-fn reusing_weights(design: Design, shape: Shape) -> Program {
-  var program = Program.new(design, shape)
-  tiling = design.tiling(shape)
-  for column in 0..tiling.columns.tiles() {
-    for first_row in 0..tiling.rows.tiles() by design.accumulators {
-      group = min(design.accumulators, tiling.rows.tiles() - first_row)
-      for depth in 0..tiling.depth.tiles() {
-        program.load(depth, column)
-        for accumulator in 0..group {
-          row = first_row + accumulator
-          if depth == 0 {
-            program.multiply(row, accumulator)
-          } else {
-            program.accumulate(row, accumulator)
-          }
-        }
-      }
-
-      for accumulator in 0..group { program.store(accumulator) }
-    }
-  }
-
-  program
-}
-
 fn shares(title: Str, program: Program) -> List<Text> {
   timeline = Timeline.new(program)
   tally = timeline.tally()
@@ -82,11 +56,14 @@ fn compare_workloads() {
     shares("  all against one", Program.plan(Design {}, Shape { ..even, columns: 1 })),
     shares("  one accumulator", Program.plan(Design { accumulators: 1 }, even)),
     shares("  one weight bank", Program.plan(one_bank, even)),
-    shares("    reusing weights", reusing_weights(one_bank, even)),
+    shares("    in groups of 2", Program.grouped_plan(one_bank, even, 2)),
+    shares("    in the best groups", Program.best_plan(one_bank, even)),
   ]
 
   alignments = List.filled_by(heading.size, at => if at == 0 { unicode.Align.left } else { :right })
   Console.print(unicode.format_table(lines, alignments).trim_end())
+  Console.print("\nEach group size, with one weight bank and 8 accumulators:")
+  Console.print(Comparison.new(one_bank, even).text().trim_end())
 }
 
 fn main() {
