@@ -142,6 +142,17 @@ test "a rhythm that takes many columns to settle isn't counted as repeating befo
   })
 }
 
+// In each of these, the banks and accumulators come round again while the waits are still changing.
+test "a column isn't a repeat just because it begins with the same bank and accumulator" {
+  (rows, columns, tile_height, weight_banks, accumulators, shape) = each(
+    (36, 13, 76, 5, 3, Shape { rows: 95, depth: 33, columns: 978 }),
+    (36, 6, 51, 4, 2, Shape { rows: 61, depth: 122, columns: 552 }),
+    (13, 31, 6, 2, 7, Shape { rows: 30, depth: 7, columns: 1759 }),
+    (8, 7, 55, 2, 1, Shape { rows: 1, depth: 16, columns: 630 }),
+  )
+  expect_built_costs(Design { rows, columns, tile_height, weight_banks, accumulators }, shape)
+}
+
 test "the repeats of a rhythm are counted, and not followed" {
   expect_cheap(() => {
     comparison = Comparison.new(Design {}, Shape { rows: 256, depth: 256, columns: 32 << 40 })
