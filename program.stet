@@ -330,7 +330,8 @@ pub fn Program.best_plan(design: Design, shape: Shape) -> Program {
   Program.in_groups(design, shape, Comparison.new(design, shape).best.group_size)
 }
 
-fn Program.in_groups(design: Design, shape: Shape, group_size: Count) -> Program {
+// This is inline so that `Program.plan` pays nothing for groups.
+inline fn Program.in_groups(design: Design, shape: Shape, group_size: Count) -> Program {
   claim result.schedule.design == design and result.tiling.shape() == shape
   claim result.is_complete()
 
