@@ -38,7 +38,7 @@ cycle  0         10
 1,1    ww>>###.wwooo.sss
 ```
 
-demo/main.stet compares some compounds, and then shows what awkward sizes and scarce hardware cost a larger grid. Build it with `stet build demo/main.stet -o tmp/demo`, and run `tmp/demo`.
+demo/main.stet compares some compounds, and then shows what awkward sizes and scarce hardware cost a larger grid, and what grouping wins back. Build it with `stet build demo/main.stet -o tmp/demo`, and run `tmp/demo`.
 
 ## The processor
 
@@ -72,6 +72,44 @@ by_hand.store(accumulator: 0)
 
 Loads, streams and stores have a unit each, which runs them one at a time and in order. The three units work side by side. `program.schedule.steps` says when each starts. Tiles may come in any order, but a call that would spoil the product fails with a `Refusal`: a store with a contribution missing, say, or one added twice.
 
+## Reusing weights
+
+`Program.plan` finishes one tile at a time, so it may load weights for every pass. A grouped plan streams several row tiles past each load, with an accumulator for each. That needs fewer loads, but can be slower if it leaves no accumulator free during the stores. A `Comparison` times each group size, and needs no matrices.
+
+```stet
+import lab/systolic { Comparison, Design, Program, Shape }
+
+fn main() {
+  design = Design { rows: 2, columns: 2, tile_height: 2, weight_banks: 1, accumulators: 3 }
+  shape = Shape { rows: 5, depth: 3, columns: 3 }
+  Console.print(Comparison.new(design, shape).text())
+
+  in_pairs = Program.grouped_plan(design, shape, 2)
+  best = Program.best_plan(design, shape)
+  Console.print("{in_pairs.schedule.cycles()} cycles in pairs, and {best.schedule.cycles()} at best")
+}
+```
+```text
+size  cycles  loads  working  padding  filling  draining  loading  storing
+   1      59     12    19.1%    14.8%     1.7%     22.0%    40.7%     1.7%
+   2      47      8    23.9%    18.6%     2.1%     19.1%    34.0%     2.1%
+   3      36      4    31.3%    24.3%     2.8%     13.9%    22.2%     5.6%  <- best
+The best size saves 23 cycles against size 1.
+
+47 cycles in pairs, and 36 at best
+```
+
+| Call | What you get |
+|-|-|
+| `Program.grouped_plan(design, shape, group_size)` | An ordinary program, to run, simulate or draw. Size 1 is `Program.plan`. It fails with a `BadGroupSize` unless the size is from 1 to the design's `accumulators`. |
+| `Comparison.new(design, shape)` | `entries`, with a `PlanCost` for each size from 1 to the number of accumulators or of row tiles, whichever is less. Each has its `group_size`, `cycles`, `loads` and `tally`. |
+| `comparison.best`, `cycles_saved()`, `text()` | The entry with the fewest cycles, then the fewest loads, then the smallest size; what it saves against size 1; and the table. |
+| `Program.best_plan(design, shape)` | The grouped plan of that best size. |
+
+"Best" means among these sizes, and not among all programs. One with some other order may be faster.
+
+A comparison keeps no instructions, and once a plan's timing repeats from one column tile to a later one, it just counts the repeats. On the default design, 100,000 by 2,048 by 20,000 takes about 4 ms and 1 MB, and with 64 accumulators about 4 s. If there are too few column tiles to repeat, each size takes about as long as planning it would. `best_plan` builds a whole program, which for that job takes gigabytes.
+
 ## Looking at a run
 
 | Call | What you get |
@@ -93,16 +131,20 @@ Proved, for every design, program and pair of matrices:
 - **Stores.** A stored tile got each of its contributions exactly once since its multiply, over all of its rows, and nothing else. The store starts after all those sums have arrived, and ends before its accumulator is used again. No tile is stored twice.
 - **Waiting.** No instruction could start a cycle sooner without breaking the table above or its unit's order, given its bank and its accumulator. The table waits for whole tiles, so a processor that tracked single rows could wait less.
 - **Calls.** A call is accepted exactly when what it names exists and it can't spoil or repeat a tile. It then adds the one instruction that was asked for, and a refused call leaves the program as it was. A plan that's returned stores every tile.
+- **Grouped plans.** A group size is accepted exactly when it's from 1 to the number of accumulators. Every grouped plan and best plan that's returned stores every tile, so `run` gives the same product and `wrapped` for it as for `Program.plan`.
+- **The best size.** A comparison has one entry for each of its sizes, in order, and `best` is the entry with the fewest cycles, then the fewest loads, then the smallest size. The figures in the entries are only tested.
 
 The proofs stop in two places. They're about calls that return, so they don't rule out a panic. And those on weights, stores and waiting (proved.stet and schedule.stet) are about the cycles in the schedule, and not about the `Simulation` that follows it.
 
 Only tested:
 - `Simulation` gives the schoolbook product, and each cell shows the right row, value, weight and sum on every cycle. That's tried on planned and random programs, ragged and empty sizes, and any accumulator width.
-- `run` and `Program.plan` don't panic on those inputs.
+- `run`, the three kinds of plan and `Comparison.new` don't panic on those inputs.
 - The table's waits last just as long as the rows, loads and stores that they wait for, and loads take the banks in turn, by comparison with a model that watches markers cross a grid.
 - A plan takes the accumulators in turn, doesn't load the same weights twice in a row, and keeps the default grid fed. Nothing says that it's the fastest program.
+- A grouped plan has the order in NOTES.md, by comparison with a plain model, and size 1 gives `Program.plan`.
+- Each figure in a comparison is what building that plan gives, with or without repeats, and the best plan takes no more cycles than any grouped plan. A comparison of 100,000 by 2,048 by 20,000 stays under 100 MB.
 - The timeline agrees with the simulation for every cell and cycle, each wait goes to the first of its causes, and the tallies add up, even on the largest grid.
 - Spare banks and accumulators, and matrices with no entries, cost little. Planning, running and drawing a job of 50,000 passes stay within a limit on time.
-- Which `Refusal` or `RunError` you get, the text of the pictures, and building and reading a `Matrix`.
+- Which `Refusal` or `RunError` you get, the text of the pictures, a comparison and a `BadGroupSize`, and building and reading a `Matrix`.
 
-Checked at run time: a `Design` field that's out of range is a panic, as is asking for a cell, a cycle or an entry that doesn't exist, or giving `Matrix.new` the wrong number of entries, or a picture a `from` that's after its `until`. So is any index or overflow that the compiler couldn't rule out, as with more than 2^56 tiles or 2^63 cycles.
+Checked at run time: a `Design` field that's out of range is a panic, as is asking for a cell, a cycle or an entry that doesn't exist, or giving `Matrix.new` the wrong number of entries, or a picture a `from` that's after its `until`. So is any index or overflow that the compiler couldn't rule out, as with a program of more than 2^56 tiles, or any job of more than 2^63 cycles.
