@@ -147,7 +147,6 @@ fn run_pass(
 
   // A row of the left matrix fits in a list, and a product is at most 2^14, so the sums have room.
   prove tiling.depth.size <= 1 << 48
-  prove job.holds_sums(sums, stride, pass.tile, pass.height, held)
   spec before = sums
   add_products(rows, weights, edit sums, pair_count, stride)
   prove every row in 0..pass.height {

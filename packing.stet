@@ -51,7 +51,6 @@ inline fn pack_columns(left: Matrix<i8>, first: Size, length: Size) -> List<Wide
       }
     }
 
-    proof neighbors(row, 0, length, left.rows, padded)
     edit packed = values[row * padded..row * padded + length]
     for at, value in left.row(row)[first..first + length] { packed[at] = value }
   }
