@@ -13,6 +13,8 @@ None.
 7. Each figure in a comparison is exactly what I get by building that size's plan and looking at its timeline and instructions.
 8. The best plan never takes more cycles than `Program.plan`, or than any grouped plan that the design allows.
 9. Every grouped plan stores every tile, and gives the same product and count of wrapped entries as `Program.plan`.
+10. Every load takes exactly the grid's rows divided by the load speed, rounded up.
+11. Raising the load speed never makes the same instructions take more cycles.
 
 ## Other rules
 - Inputs are signed bytes. A sum that's too large for the accumulator wraps, as in two's complement, and the result counts the entries that wrapped.
@@ -21,6 +23,9 @@ None.
 - A pass uses the latest load, and doesn't name a bank. So a plan may load weights that another bank still holds.
 - Banks and accumulators have no limit but memory.
 - A short last tile of rows streams only the rows that it has. Padding comes only from the depth and the columns.
+- Weights enter at the top of the grid, bottom row first, and move down by the load speed on each cycle. A load's last cycle moves whatever is left.
+- A load never pauses, so it starts only when it can't catch up with a row that needs its bank's old weights. Above speed 1 that's later than at speed 1, and the extra wait is draining.
+- A plan of a given group size has the same instructions at every load speed, but the best size may differ.
 - A load takes its full time even for a ragged tile, and may be repeated or left unused.
 - Each tile of the product is computed and stored once, and `run` and `Simulation.new` refuse a program that leaves one unstored.
 - If any size is 0, the plan is empty and takes no cycles. With no depth, the product is all zeros.
