@@ -4,6 +4,7 @@
 pub type Side = Int where 1 <= it <= 65_536
 pub type Count = Size where it >= 1
 pub type Bits = Int where 1 <= it <= 64
+pub type Speed = Int where it >= 1
 
 pub data Design {
   rows: Side = 32,
@@ -16,7 +17,13 @@ pub data Design {
   weight_banks: Count = 2,
   accumulators: Count = 2,
   accumulator_bits: Bits = 32,
+
+  // The rows of weights that a load shifts in on each cycle.
+  load_speed: Speed = 1,
 }
+
+// How long every load takes, even of a ragged tile.
+internal fn Design.load_cycles(self) -> Side { @rows.ceil_div(@load_speed) }
 
 internal spec fn fits(sum: Int, bits: Bits) -> Bool {
   opaque

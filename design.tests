@@ -1,3 +1,5 @@
+import ./helpers { expect_panic }
+
 test wrap {
   127, 8      => 127
   128, 8      => -128
@@ -34,5 +36,12 @@ test "the default design is the one in the README" {
     weight_banks: 2,
     accumulators: 2,
     accumulator_bits: 32,
+    load_speed: 1,
   }
+}
+
+test "a load speed below 1 is a panic, like any other setting that's out of range" {
+  too_low = each(0, -1, Int.min_value())
+  expect_panic(() => { _ = Design { load_speed: too_low } })
+  expect_panic(() => { _ = Design { weight_banks: too_low } })
 }

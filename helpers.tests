@@ -17,6 +17,7 @@ pub data Case {
   weight_banks: Few,
   accumulators: Few,
   bits: Bits,
+  load_speed: Few,
   sizes: (Length, Length, Length),
   seed: u32,
 }
@@ -29,6 +30,7 @@ pub fn Case.design(self) -> Design {
     weight_banks: @weight_banks,
     accumulators: @accumulators,
     accumulator_bits: @bits,
+    load_speed: @load_speed,
   }
 }
 

@@ -9,8 +9,8 @@ pub type Cycle = Int where it >= 0
 // A tile of the product.
 pub data Tile { row: Size, column: Size }
 
-// Weights enter at the top of the grid, bottom row first, and shift down a row in each cycle. So a
-// load takes a cycle for each row, and first disturbs the grid's row r on cycle `start + r`.
+// Weights enter at the top of the grid, bottom row first, and shift down `load_speed` rows in each
+// cycle. So a load first disturbs the grid's row r on cycle `start + r / load_speed`.
 pub data Load { start: Cycle, bank: Size, depth_tile: Size, column_tile: Size }
 
 // A multiply or an accumulate. Its row i is in the cell (r, c) on cycle `start + i + r + c`, and
@@ -25,13 +25,17 @@ pub data Pass {
   is_first: Bool,  // A multiply's sums replace what the accumulator held.
 }
 
-// The first cycle on which a load may begin to replace the pass's weights. A load disturbs each row
-// of the grid a cycle after the one above, which is also how the rows are skewed. So it can begin
-// once the last row has left the top right cell.
-internal fn Pass.bank_free(self, design: Design) -> Cycle { @start + @height + design.columns - 1 }
+// The first cycle on which a load may begin to replace the pass's weights. A load moves down the
+// grid at least as fast as the pass does, so it comes closest in the bottom row. It gets there on
+// its own last cycle, and the pass's last row must have left the bottom right cell by then.
+internal fn Pass.bank_free(self, design: Design) -> Cycle {
+  @sums_arrived(design) - design.load_cycles()
+}
 
 // The first cycle on which all of the pass's sums are in the accumulator.
-internal fn Pass.sums_arrived(self, design: Design) -> Cycle { @bank_free(design) + design.rows }
+internal fn Pass.sums_arrived(self, design: Design) -> Cycle {
+  @start + @height + design.columns - 1 + design.rows
+}
 
 // Copies a row of an accumulator to the product in each cycle.
 pub data Store { start: Cycle, height: Count, accumulator: Size, tile: Tile }
@@ -68,7 +72,7 @@ internal inline fn Units.start_load(
   next_bank = if latest_load is some(latest) { latest.bank + 1 } else { 0 }
   bank = if next_bank < design.weight_banks { next_bank } else { 0 }
   start = max(@loader_free, @bank_free[bank])
-  @loader_free = start + design.rows
+  @loader_free = start + design.load_cycles()
   Load { start, bank, depth_tile, column_tile }
 }
 

@@ -1,3 +1,5 @@
+import ./design { Speed }
+
 const origin = Tile { row: 0, column: 0 }
 
 fn starts(schedule: Schedule) -> List<Int> {
@@ -8,8 +10,8 @@ fn starts(schedule: Schedule) -> List<Int> {
   })
 }
 
-fn two_tiles(weight_banks: Count) -> Schedule {
-  var schedule = Schedule.new(Design { rows: 3, columns: 4, weight_banks })
+fn two_tiles(weight_banks: Count, load_speed: Speed = 1) -> Schedule {
+  var schedule = Schedule.new(Design { rows: 3, columns: 4, weight_banks, load_speed })
   for depth_tile in 0..2 {
     schedule.add_load(depth_tile, 0)
     schedule.add_pass(0, 5, 0, depth_tile == 0)
@@ -29,6 +31,11 @@ test "with two banks, one pass follows another with no gap" {
   expect starts(two_tiles(2)) == [0, 3, 3, 8, 19]
 }
 
+// The first pass feeds on cycles 1 to 5, so its last row is in the bottom right cell on cycle 10.
+test "a load of one cycle waits for the old rows to leave the whole grid" {
+  expect starts(two_tiles(1, load_speed: each(3, 4, Int.max_value()))) == [0, 1, 11, 12, 23]
+}
+
 // The model works out no times. It moves markers through a grid, and on each cycle it starts
 // whatever the markers that it can see don't rule out.
 type Few = Int where 1 <= it <= 4
@@ -36,18 +43,30 @@ type Which = Int where 0 <= it <= 1
 type Order = load | pass(Few, Which) | store(Few, Which)
 type Orders = List<Order> where it.size <= 16
 
-data Job { order: Order, bank: Int, start: Int? = none, beats_left: Int }
+data Job { order: Order, bank: Int, start: Int? = none, rows_left: Int }
 
 // One value of a job's row. Its sum is on the way to the accumulator when it's below the grid.
 data Marker { job: Size, row: Int, column: Int }
 
-fn must_wait(job: Job, earlier: Job, earlier_markers: [Marker]) -> Bool {
-  is_unfinished = earlier.beats_left > 0
+// Whether weights that began to shift in now would ever be in a row of the grid with a marker.
+fn would_overtake(markers: [Marker], design: Design) -> Bool {
+  var ahead = copy markers, rows_changed = 0
+  while rows_changed < design.rows {
+    rows_changed = min(rows_changed + design.load_speed, design.rows)
+    if ahead.any(marker => marker.row < rows_changed) { return true }
+    ahead = marched(ahead, design)
+  }
+
+  false
+}
+
+fn must_wait(design: Design, job: Job, earlier: Job, earlier_markers: [Marker]) -> Bool {
+  is_unfinished = earlier.rows_left > 0
   match (earlier.order, job.order) {
     (:load, :load) | (:load, :pass(_, _)) => is_unfinished
     (:pass(_, _), :pass(_, _)) | (:store(_, _), :store(_, _)) => is_unfinished
     (:pass(_, _), :load) =>
-      earlier.bank == job.bank and (is_unfinished or earlier_markers.any(marker => marker.row == 0))
+      earlier.bank == job.bank and (is_unfinished or would_overtake(earlier_markers, design))
     (:pass(_, a), :store(_, b)) => a == b and (is_unfinished or not earlier_markers.is_empty())
     (:store(_, a), :pass(_, b)) => a == b and is_unfinished
     (:load, :store(_, _)) | (:store(_, _), :load) => false
@@ -71,12 +90,12 @@ fn modeled_starts(design: Design, orders: [Order]) -> List<Int> {
   var jobs = List<Job>(), loads = 0
   for order in orders {
     if order is :load { loads += 1 }
-    beats_left: Int = match order {
+    rows_left: Int = match order {
       :load => design.rows
       :pass(height, _) | :store(height, _) => height
     }
 
-    jobs.push(Job { order, bank: (loads - 1) % design.weight_banks, beats_left })
+    jobs.push(Job { order, bank: (loads - 1) % design.weight_banks, rows_left })
   }
 
   var markers = List<Marker>(), cycle = 0
@@ -85,6 +104,7 @@ fn modeled_starts(design: Design, orders: [Order]) -> List<Int> {
       if jobs[at].start is not none { continue }
       is_held = at.any_below(
         earlier => must_wait(
+          design,
           jobs[at],
           jobs[earlier],
           markers.filter(marker => marker.job == earlier),
@@ -94,8 +114,8 @@ fn modeled_starts(design: Design, orders: [Order]) -> List<Int> {
     }
 
     for at, edit job in jobs {
-      if job.start is none or job.beats_left == 0 { continue }
-      job.beats_left -= 1
+      if job.start is none or job.rows_left == 0 { continue }
+      job.rows_left -= if job.order is :load { min(design.load_speed, job.rows_left) } else { 1 }
       if job.order is :pass(_, _) { markers.push(Marker { job: at, row: 0, column: 0 }) }
     }
 
@@ -110,9 +130,10 @@ test "each instruction starts on the first cycle that a watcher of the grid woul
   rows: Few,
   columns: Few,
   weight_banks: Few,
+  load_speed: Few,
   rest: Orders,
 ) {
-  design = Design { rows, columns, weight_banks, accumulators: 2 }
+  design = Design { rows, columns, weight_banks, accumulators: 2, load_speed }
   var orders: List<Order> = [:load]
   orders.extend(rest)
   var schedule = Schedule.new(design)

@@ -136,17 +136,25 @@ fn Simulation.collect_sums(edit self) {
   }
 }
 
-// Moves the weights that have entered down a row, and puts the next ones in the top row.
+// Moves the weights that have entered down, and puts the next ones in the rows above them.
 fn Simulation.shift_weights(edit self) {
   load = @loads.first() else return
-  entered = Size.of(@cycles_run - load.start) else return
+  elapsed = Size.of(@cycles_run - load.start) else return
+  (rows, columns) = (@design.rows, @design.columns)
+  entered = elapsed * @design.load_speed
+  entering = min(@design.load_speed, rows - entered)
   edit bank = @banks[load.bank]
-  bank.copy_items(0, @design.columns, entered * @design.columns)
+  bank.copy_items(0, entering * columns, entered * columns)
 
-  row = @tiling.depth.first(load.depth_tile) + @design.rows - 1 - entered
+  first_row = @tiling.depth.first(load.depth_tile) + rows - entered - entering
   first_column = @tiling.columns.first(load.column_tile)
-  for column in 0..@design.columns { bank[column] = entry(@right, row, first_column + column) }
-  if entered + 1 == @design.rows { _ = @loads.pop_front() }
+  for row in 0..entering {
+    for column in 0..columns {
+      bank[row * columns + column] = entry(@right, first_row + row, first_column + column)
+    }
+  }
+
+  if entered + entering == rows { _ = @loads.pop_front() }
 }
 
 fn Simulation.feed_row(edit self) {

@@ -115,6 +115,29 @@ test "starting a load or a store one cycle early spoils the product" {
   expect early_store.finish() != plain_product(row, right, 32)
 }
 
+// The first pass's last row has left the top row by then, which is all that speed 1 waits for.
+test "a fast load that started one cycle early would overtake a row, and spoil the product" {
+  (left, right) = (random_matrix(3, 10, 1), random_matrix(10, 3, 2))
+  design = Design { rows: 5, columns: 3, weight_banks: 1, load_speed: each(2, 3, 4, 5, 1000) }
+  plan = Program.plan(design, Shape { rows: 3, depth: 10, columns: 3 })
+  expect Simulation.new(plan, left, right).finish() == plain_product(left, right, 32)
+
+  var early_load = Simulation.new(plan, left, right)
+  early_load.loads[1].start -= 1
+  expect early_load.finish() != plain_product(left, right, 32)
+}
+
+test "weights enter bottom row first, and a load's last cycle moves whatever is left" {
+  right = Matrix<i8>.from_rows([[1], [2], [3], [4], [5]])
+  design = Design { rows: 5, columns: 1, load_speed: 2 }
+  plan = Program.plan(design, Shape { rows: 1, depth: 5, columns: 1 })
+  var simulation = Simulation.new(plan, random_matrix(1, 5, 0), right)
+  frames: List<List<i8?>> = [[4, 5, none, none, none], [2, 3, 4, 5, none], [1, 2, 3, 4, 5]]
+  for frame in frames { expect simulation.step() and simulation.banks[0] == frame }
+
+  expect simulation.loads.is_empty()
+}
+
 test "an unfinished program isn't simulated" {
   program = Program.new(Design {}, Shape { rows: 1, depth: 1, columns: 1 })
   one = random_matrix(1, 1, 0)

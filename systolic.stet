@@ -22,6 +22,7 @@ pub type Design = design.Design
 pub type Side = design.Side
 pub type Count = design.Count
 pub type Bits = design.Bits
+pub type Speed = design.Speed
 pub type Shape = design.Shape
 pub type Axis = design.Axis
 pub type Tiling = design.Tiling

@@ -92,7 +92,7 @@ internal fn Causes.new(design: Design, tiling: Tiling) -> Causes {
 
 internal inline fn Causes.add_load(edit self, load: Load) {
   @load_held_until = max(@load_held_until, @bank_free[load.bank])
-  @loader_free = load.start + @design.rows
+  @loader_free = load.start + @design.load_cycles()
 }
 
 internal inline fn Causes.add_store(edit self, store: Store) {

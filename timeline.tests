@@ -82,6 +82,12 @@ test "a single row leaves the grid waiting for weights, and fills it only once" 
   expect tally.of(:filling) == 48 and tally.of(:loading) > 2 * tally.of(:working)
 }
 
+// The cycle after a load's last, which moves whatever rows are left.
+fn end_of(load: Load, design: Design) -> Int {
+  has_rows_left = design.rows % design.load_speed > 0
+  load.start + design.rows / design.load_speed + Int(has_rows_left)
+}
+
 // Whether the thing that a waiting cell is said to be waiting for was really happening. For a gap
 // between two passes, that's when the gap entered the grid.
 fn is_real_cause(activity: Activity, program: Program, diagonal: Int, cycle: Int) -> Bool {
@@ -94,7 +100,7 @@ fn is_real_cause(activity: Activity, program: Program, diagonal: Int, cycle: Int
     (:filling, :pass(pass)) => not has_had_rows and pass.start <= time
     (:draining, :pass(pass)) =>
       0 <= time - pass.start - pass.height < design.rows + design.columns - 1
-    (:loading, :load(load)) => load.start <= time < load.start + design.rows
+    (:loading, :load(load)) => load.start <= time < end_of(load, design)
     (:storing, :store(store)) => store.start <= time < store.start + store.height
     else => false
   })
@@ -148,7 +154,7 @@ fn gaps_in(program: Program) -> List<Gap> {
   for step in program.schedule.steps {
     match step {
       :load(load) => gap.loads.push(Job {
-        end: load.start + program.schedule.design.rows,
+        end: end_of(load, program.schedule.design),
         awaited: passes.last_where(pass => pass.bank == load.bank),
       })
       :store(store) => gap.stores.push(Job {
@@ -180,9 +186,14 @@ fn causes(design: Design, gaps: [Gap], diagonal: Int, cycle: Int) -> List<Activi
     own_store = stores.find_last_where(job => job.awaited?.accumulator == pass.accumulator)
     stores.truncate((own_store else -1) + 1)
 
-    // A load waits for rows to leave the top row, and a store for them to be in the accumulator.
-    if gap.loads.any(job => job.waits_for_rows(design.columns, time))
-        or stores.any(job => job.waits_for_rows(design.rows + design.columns, time)) {
+    // A load waits while it would reach one of the grid's rows before the old rows had left that
+    // one. A store waits for them to be in the accumulator.
+    is_load_held = gap.loads.any(
+      job => design.rows.any_below(
+        row => job.waits_for_rows(row + design.columns, time + row / design.load_speed)
+      )
+    )
+    if is_load_held or stores.any(job => job.waits_for_rows(design.rows + design.columns, time)) {
       found.push(:draining)
     }
   } else if gap.previous is some(pass) {
@@ -219,6 +230,7 @@ test "each wait in a small plan goes to the first of its causes" {
     tile_height: each(1, 2, 4),
     weight_banks: each(1, 2),
     accumulators: each(1, 2, 3),
+    load_speed: each(1, 2, 3),
   }
 
   expect_first_causes(Program.plan(design, Shape { rows: 5, depth: each(1, 4), columns: 3 }))
