@@ -47,6 +47,17 @@ test "a tie in cycles and loads goes to the smallest size" {
   expect comparison.best.group_size == 1
 }
 
+test "the best size may differ from one load speed to another" {
+  (load_speed, costs, best) = each((1, (109, 63), 2), (4, (42, 46), 1))
+  design = Design { rows: 8, columns: 2, tile_height: 2, weight_banks: 8, load_speed }
+  shape = Shape { rows: 4, depth: 24, columns: 4 }
+  comparison = Comparison.new(design, shape)
+  expect cycles_and_loads(comparison) == [(costs.0, 12), (costs.1, 6)]
+  expect comparison.best.group_size == best
+  expect Program.best_plan(design, shape).schedule.steps
+    == Program.grouped_plan(design, shape, best).schedule.steps
+}
+
 test "the sizes stop at the number of row tiles, but always include 1" {
   (rows, depth, columns, sizes) = each((0, 5, 5, 1), (300, 0, 5, 2), (100, 64, 64, 1))
   comparison = Comparison.new(Design {}, Shape { rows, depth, columns })
@@ -89,8 +100,9 @@ test "the figures are exact on any grid, however tall the tiles are" (
   rows: Side,
   columns: Side,
   height: Height,
+  speed: Side,
 ) {
-  design = Design { rows, columns, tile_height: height }
+  design = Design { rows, columns, tile_height: height, load_speed: each(1, speed) }
   expect_built_costs(design, Shape {
     rows: 2 * height + 1,
     depth: rows + 1,
@@ -116,8 +128,17 @@ test "each figure is what building that plan gives, when there are columns enoug
   accumulators: Few,
   rows_and_depth: (Few, Few),
   columns: Many,
+  speed: Few,
 ) {
-  design = Design { rows: grid.0, columns: grid.1, tile_height, weight_banks, accumulators }
+  design = Design {
+    rows: grid.0,
+    columns: grid.1,
+    tile_height,
+    weight_banks,
+    accumulators,
+    load_speed: each(1, speed),
+  }
+
   expect_built_costs(design, Shape {
     rows: 2 * rows_and_depth.0 - 1,
     depth: 2 * rows_and_depth.1 - 1,

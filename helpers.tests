@@ -6,6 +6,7 @@ import ./design { Bits, Design, Shape }
 import ./matrix { Matrix }
 import ./product { Product }
 import ./program { Program }
+import ./schedule { Schedule }
 
 type Few = Int where 1 <= it <= 4
 type Length = Int where 0 <= it <= 7
@@ -63,6 +64,14 @@ pub fn Case.random_program(self) -> Program {
   }
 
   program
+}
+
+pub fn starts(schedule: Schedule) -> List<Int> {
+  schedule.steps.map(step => match step {
+    :load(load) => Int(load.start)
+    :pass(pass) => Int(pass.start)
+    :store(store) => Int(store.start)
+  })
 }
 
 pub fn random_matrix(rows: Size, columns: Size, seed: Int) -> Matrix<i8> {

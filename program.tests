@@ -1,3 +1,5 @@
+import ./helpers { starts }
+
 // There are two tiles along each axis, and the second is short.
 const small = Design { rows: 2, columns: 2, tile_height: 2 }
 const ragged = Shape { rows: 3, depth: 3, columns: 3 }
@@ -108,4 +110,9 @@ test "with tall tiles and two of each part, a plan leaves no gap between passes"
 
   feeding = 5 * row_tiles * depth_tiles * column_tiles
   expect plan.schedule.cycles() == design.rows + feeding + (design.rows + design.columns - 1) + 5
+}
+
+test "a ragged tile takes as long to load as a whole one, at any speed" {
+  plan = Program.plan(Design { load_speed: 8 }, Shape { rows: 1, depth: 33, columns: 1 })
+  expect starts(plan.schedule) == [0, 4, 4, 8, 72] and plan.schedule.cycles() == 73
 }

@@ -1,14 +1,7 @@
 import ./design { Speed }
+import ./helpers { starts }
 
 const origin = Tile { row: 0, column: 0 }
-
-fn starts(schedule: Schedule) -> List<Int> {
-  schedule.steps.map(step => match step {
-    :load(load) => Int(load.start)
-    :pass(pass) => Int(pass.start)
-    :store(store) => Int(store.start)
-  })
-}
 
 fn two_tiles(weight_banks: Count, load_speed: Speed = 1) -> Schedule {
   var schedule = Schedule.new(Design { rows: 3, columns: 4, weight_banks, load_speed })

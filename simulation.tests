@@ -29,6 +29,18 @@ test "every accepted program gives the ordinary product, cycle by cycle" (case: 
   }
 }
 
+test "a load takes the rows divided by the speed, rounded up, and gives the same product" {
+  (load_speed, cycles) =
+    each((1, 20), (2, 18), (3, 17), (4, 17), (5, 16), (1000, 16), (Int.max_value(), 16))
+  (left, right) = (random_matrix(4, 5, 1), random_matrix(5, 3, 2))
+  design = Design { rows: 5, columns: 3, load_speed }
+  plan = Program.plan(design, Shape { rows: 4, depth: 5, columns: 3 })
+  var simulation = Simulation.new(plan, left, right)
+  while simulation.step() {}
+  expect plan.schedule.cycles() == cycles and simulation.cycles_run == cycles
+  expect simulation.finish() == plain_product(left, right, 32)
+}
+
 // What the README says that a cell holds, from the matrices and the schedule alone.
 fn expected_cell(
   program: Program,

@@ -1,5 +1,5 @@
-import ./design { Count, Shape, Side }
-import ./helpers { Case, expect_cheap, expect_panic }
+import ./design { Count, Shape, Side, Speed }
+import ./helpers { Case, expect_cheap, expect_panic, starts }
 import ./schedule { Pass }
 import ./simulation { Simulation }
 
@@ -80,6 +80,49 @@ test "a single row leaves the grid waiting for weights, and fills it only once" 
   design = Design { rows: 4, columns: 4 }
   tally = Timeline.new(Program.plan(design, Shape { rows: 1, depth: 400, columns: 4 })).tally()
   expect tally.of(:filling) == 48 and tally.of(:loading) > 2 * tally.of(:working)
+}
+
+fn counts(tally: Tally) -> List<i128> { Activity.all.map(activity => tally.of(activity)) }
+
+test "at speed 2, a short tile hides the next load" {
+  (design, shape) =
+    (Design { rows: 4, columns: 2, tile_height: 2 }, Shape { rows: 2, depth: 8, columns: 2 })
+  plan = Program.plan(Design { ..design, load_speed: 2 }, shape)
+  timeline = Timeline.new(plan)
+  expect starts(plan.schedule) == [0, 2, 2, 4, 11] and timeline.cycles == 13
+  expect counts(timeline.tally()) == [32, 0, 16, 24, 16, 16]
+  expect timeline.chart(0, 100).contains("\n0,0    ww####.....ss\n")
+
+  slow = Timeline.new(Program.plan(each(design, Design { ..design, load_speed: 1 }), shape))
+  expect slow.cycles == 17 and slow.chart(0, 100).contains("\n0,0    wwww##ww##.....ss\n")
+}
+
+test "a load that follows a load of the same bank waits only for that load" {
+  design = Design { rows: 4, columns: 2, weight_banks: 1, load_speed: 2 }
+  var program = Program.new(design, Shape { rows: 2, depth: 8, columns: 2 })
+  program.load(0, 0)
+  program.load(1, 0)
+  timeline = Timeline.new(program)
+  expect starts(program.schedule) == [0, 2] and timeline.cycles == 4
+  expect history(timeline, each(0..4), each(0..2)) == "wwww"
+}
+
+test "with one bank, what a faster load saves between passes is spent draining" {
+  (load_speed, expected) =
+    each((1, "wwww##.wwww##.....ss"), (2, "ww##...ww##.....ss"), (4, "w##....w##.....ss"))
+  design = Design { rows: 4, columns: 2, weight_banks: 1, load_speed }
+  timeline = Timeline.new(Program.plan(design, Shape { rows: 2, depth: 8, columns: 2 }))
+  expect history(timeline, 0, 0) == expected
+}
+
+test "faster loads speed up one row against many, if there are banks to spare" {
+  (load_speed, cycles) = each((1, 65_601), (2, 32_833), (4, 16_449))
+  design = Design { weight_banks: 16, load_speed }
+  timeline = Timeline.new(Program.plan(design, Shape { rows: 1, depth: 2048, columns: 1000 }))
+  expect timeline.cycles == cycles
+  if load_speed == 4 {
+    expect counts(timeline.tally()) == [2_048_000, 49_152, 31_744, 32_768, 14_681_088, 1024]
+  }
 }
 
 // The cycle after a load's last, which moves whatever rows are left.
@@ -279,8 +322,17 @@ test "a tally is exact on any grid, however many rows there are" (
   rows: Side,
   columns: Side,
   height: Count,
+  speed: Speed,
 ) {
-  design = Design { rows, columns, tile_height: height, weight_banks: 1, accumulators: 1 }
+  design = Design {
+    rows,
+    columns,
+    tile_height: height,
+    weight_banks: 1,
+    accumulators: 1,
+    load_speed: each(1, speed),
+  }
+
   shape = Shape { rows: height, depth: rows + 1, columns: columns + 1 }
   timeline = Timeline.new(Program.plan(design, shape))
   tally = timeline.tally()
