@@ -1,4 +1,5 @@
-import ./helpers { starts }
+import ./helpers { Case, starts }
+import ./schedule { Store }
 
 // There are two tiles along each axis, and the second is short.
 const small = Design { rows: 2, columns: 2, tile_height: 2 }
@@ -115,4 +116,35 @@ test "with tall tiles and two of each part, a plan leaves no gap between passes"
 test "a ragged tile takes as long to load as a whole one, at any speed" {
   plan = Program.plan(Design { load_speed: 8 }, Shape { rows: 1, depth: 33, columns: 1 })
   expect starts(plan.schedule) == [0, 4, 4, 8, 72] and plan.schedule.cycles() == 73
+}
+
+fn instructions(program: Program) -> List<Step> {
+  program.schedule.steps.map(step => match step {
+    :load(load) => Step.load(Load { ..load, start: 0 })
+    :pass(pass) => Step.pass(Pass { ..pass, start: 0 })
+    :store(store) => Step.store(Store { ..store, start: 0 })
+  })
+}
+
+// A random program, and then the plan of each group size.
+fn programs_for(case: Case) -> List<Program> {
+  var programs = [case.random_program()].list()
+  for size in 1..=case.accumulators {
+    programs.push(Program.grouped_plan(case.design(), case.shape(), size))
+  }
+
+  programs
+}
+
+test "raising the load speed keeps the instructions, and never adds cycles" (case: Case) {
+  var slower = programs_for(Case { ..case, load_speed: 1 })
+  for load_speed in 2..=4 {
+    faster = programs_for(Case { ..case, load_speed })
+    for at, program in faster {
+      expect instructions(program) == instructions(slower[at])
+      expect program.schedule.cycles() <= slower[at].schedule.cycles()
+    }
+
+    slower = faster
+  }
 }
