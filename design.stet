@@ -23,7 +23,11 @@ pub data Design {
 }
 
 // How long every load takes, even of a ragged tile.
-internal fn Design.load_cycles(self) -> Side { @rows.ceil_div(@load_speed) }
+internal fn Design.load_cycles(self) -> Side {
+  // This is called for each load and pass, where a division would slow planning by a tenth.
+  if @load_speed == 1 { return @rows }
+  @rows.ceil_div(@load_speed)
+}
 
 internal spec fn fits(sum: Int, bits: Bits) -> Bool {
   opaque
