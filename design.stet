@@ -24,6 +24,8 @@ pub data Design {
 
 // How long every load takes, even of a ragged tile.
 internal fn Design.load_cycles(self) -> Side {
+  claim (result - 1) * @load_speed < @rows <= result * @load_speed
+
   // This is called for each load and pass, where a division would slow planning by a tenth.
   if @load_speed == 1 { return @rows }
   @rows.ceil_div(@load_speed)
