@@ -4,7 +4,7 @@
 import ./design { Axis, Design }
 import ./program { Program }
 import ./rules { each_step_keeps_the_rules, held_in, last_load, times_added }
-import ./schedule { Load, Pass, Step }
+import ./schedule { Load, Pass, Schedule, Step, Store }
 
 spec fn covers(axis: Axis, tile: Size, index: Int) -> Bool {
   axis.has(tile) and axis.first(tile) <= index < axis.first(tile) + axis.length(tile)
@@ -182,4 +182,41 @@ pub proof fn no_sum_disturbs_a_store(program: Program, earlier: Size, later: Siz
       and store.accumulator == pass.accumulator {
     store.start + store.height <= visit(pass, 0, 0, 0)
   }
+}
+
+spec fn is_same_instruction(first: Step, second: Step) -> Bool {
+  match (first, second) {
+    (:load(a), :load(b)) => a == Load { ..b, start: a.start }
+    (:pass(a), :pass(b)) => a == Pass { ..b, start: a.start }
+    (:store(a), :store(b)) => a == Store { ..b, start: a.start }
+    else => false
+  }
+}
+
+// Whether `fast` has the instructions and the design of `slow`, but a load speed that may be
+// higher.
+spec fn is_sped_up(slow: Schedule, fast: Schedule) -> Bool {
+  fast.design == Design { ..slow.design, load_speed: fast.design.load_speed }
+    and fast.design.load_speed >= slow.design.load_speed
+    and fast.steps.size == slow.steps.size
+    and every at in 0..slow.steps.size { is_same_instruction(slow.steps[at], fast.steps[at]) }
+}
+
+// This is about ends, since a faster load may start later.
+proof fn no_step_ends_later(slow: Schedule, fast: Schedule, count: Int) {
+  require is_sped_up(slow, fast), 0 <= count <= slow.steps.size
+
+  claim every at in 0..count {
+    fast.steps[at].end(fast.design) <= slow.steps[at].end(slow.design)
+  }
+
+  if count > 0 { no_step_ends_later(slow, fast, count - 1) }
+}
+
+pub proof fn a_higher_load_speed_never_adds_cycles(slow: Program, fast: Program) {
+  require is_sped_up(slow.schedule, fast.schedule)
+
+  claim fast.schedule.cycles() <= slow.schedule.cycles()
+
+  no_step_ends_later(slow.schedule, fast.schedule, slow.schedule.steps.size)
 }

@@ -202,6 +202,15 @@ spec fn Step.start(self) -> Int {
   }
 }
 
+// The first cycle on which a step is over. A pass is over when its sums have arrived.
+internal spec fn Step.end(self, design: Design) -> Int {
+  match self {
+    :load(load) => load.start + design.load_cycles()
+    :pass(pass) => pass.start + pass.height + design.columns - 1 + design.rows
+    :store(store) => store.start + store.height
+  }
+}
+
 // Whether a later instruction of a program waits long enough for an earlier one, if it begins on
 // the cycle `start`.
 spec fn is_safe_start(design: Design, earlier: Step, later: Step, start: Int) -> Bool {
@@ -274,4 +283,9 @@ internal fn Schedule.add_store(edit self, tile: Tile, height: Count, accumulator
 pub fn Schedule.drained(self) -> Cycle { @units.drained() }
 
 // The cycles until every instruction has finished.
-pub fn Schedule.cycles(self) -> Cycle { @units.cycles() }
+pub fn Schedule.cycles(self) -> Cycle {
+  claim every step in @steps { step.end(@design) <= result }
+  claim result == 0 or any step in @steps { step.end(@design) == result }
+
+  @units.cycles()
+}
