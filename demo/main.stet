@@ -43,13 +43,17 @@ fn shares(title: Str, program: Program) -> List<Text> {
   line
 }
 
+fn print_shares(title: Str, lines: [List<Text>]) {
+  var heading: List<Text> = [title, "cycles"]
+  for activity in Activity.all { heading.push(activity.name) }
+  alignments = List.filled_by(heading.size, at => if at == 0 { unicode.Align.left } else { :right })
+  Console.print(unicode.format_table([heading] + lines, alignments).trim_end())
+}
+
 fn compare_workloads() {
   even = Shape { rows: 1024, depth: 256, columns: 1024 }
   one_bank = Design { weight_banks: 1, accumulators: 8 }
-  var heading: List<Text> = ["On a 32x32 grid", "cycles"]
-  for activity in Activity.all { heading.push(activity.name) }
-  lines = [
-    heading,
+  print_shares("On a 32x32 grid", [
     shares("1024 compounds, 256 features", Program.plan(Design {}, even)),
     shares("  33 features", Program.plan(Design {}, Shape { ..even, depth: 33 })),
     shares("  one against all", Program.plan(Design {}, Shape { ..even, rows: 1 })),
@@ -58,15 +62,25 @@ fn compare_workloads() {
     shares("  one weight bank", Program.plan(one_bank, even)),
     shares("    in groups of 2", Program.grouped_plan(one_bank, even, 2)),
     shares("    in the best groups", Program.best_plan(one_bank, even)),
-  ]
+  ])
 
-  alignments = List.filled_by(heading.size, at => if at == 0 { unicode.Align.left } else { :right })
-  Console.print(unicode.format_table(lines, alignments).trim_end())
   Console.print("\nEach group size, with one weight bank and 8 accumulators:")
   Console.print(Comparison.new(one_bank, even).text().trim_end())
+}
+
+// With one row there's nothing to group, but a wider path for the weights helps.
+fn compare_load_speeds() {
+  shape = Shape { rows: 1, depth: 2048, columns: 1000 }
+  design = Design { weight_banks: 16 }
+  Console.print("\nOne compound against 1,000, with 2,048 features and 16 weight banks:")
+  print_shares("On a 32x32 grid", [
+    shares("load speed 1", Program.plan(design, shape)),
+    shares("load speed 4", Program.plan(Design { ..design, load_speed: 4 }, shape)),
+  ])
 }
 
 fn main() {
   compare_compounds()
   compare_workloads()
+  compare_load_speeds()
 }

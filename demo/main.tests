@@ -9,7 +9,16 @@ test "the demo prints the dot products, and where the time goes" {
   expect printed.contains("# working   125 ")
   expect printed.contains("in groups of 2            326,816 ")
   expect printed.contains("in the best groups        278,432 ")
-  expect printed.ends_with("<- best\nThe best size saves 112,896 cycles against size 1.\n")
+  expect printed.ends_with("""
+    <- best
+    The best size saves 112,896 cycles against size 1.
+
+    One compound against 1,000, with 2,048 features and 16 weight banks:
+    On a 32x32 grid  cycles  working  padding  filling  draining  loading  storing
+    load speed 1     65,601       3%       0%       0%        0%      97%       0%
+    load speed 4     16,449      12%       0%       0%        0%      87%       0%
+
+    """)
 }
 
 test "reusing weights saves cycles, and gives the same product" {
