@@ -38,7 +38,7 @@ cycle  0         10
 1,1    ww>>###.wwooo.sss
 ```
 
-demo/main.stet compares some compounds, and then shows what awkward sizes and scarce hardware cost a larger grid, and what grouping wins back. Build it with `stet build demo/main.stet -o tmp/demo`, and run `tmp/demo`.
+demo/main.stet compares some compounds, and then shows what awkward sizes and scarce hardware cost a larger grid, and what grouping and faster loads win back. Build it with `stet build demo/main.stet -o tmp/demo`, and run `tmp/demo`.
 
 ## The processor
 
@@ -51,6 +51,7 @@ Each cell holds a weight from the right matrix. On every cycle it takes a value 
 | `weight_banks` | 2 | Weights for each cell. With two, a load can overlap a multiply. |
 | `accumulators` | 2 | Tiles of the product that can be in progress. |
 | `accumulator_bits` | 32 | From 1 to 64. A larger sum wraps, and `product.wrapped` counts the entries that did. |
+| `load_speed` | 1 | Rows of weights that a load shifts in on each cycle, from 1 up. At `rows` or more, a load takes one cycle. |
 
 `Program.plan` writes a whole program. To write your own, number the tiles from 0 along each axis. This is the same program as above:
 
@@ -65,12 +66,20 @@ by_hand.store(accumulator: 0)
 
 | Call | What it does | Waits for | Cycles |
 |-|-|-|-|
-| `load` | Shifts a tile of weights down into the next bank | Rows that need that bank's old weights | `rows` |
+| `load` | Shifts a tile of weights down into the next bank | Rows that need that bank's old weights, until it can't overtake them | `rows / load_speed`, rounded up |
 | `multiply` | Streams a tile past the latest weights, into an empty accumulator | The weights, and that accumulator's last store | One for each row |
 | `accumulate` | The same, but adds to the accumulator | The weights | One for each row |
 | `store` | Copies the accumulator to the product, and empties it | The last sum, `rows + columns - 1` cycles after the last row went in | One for each row |
 
 Loads, streams and stores have a unit each, which runs them one at a time and in order. The three units work side by side. `program.schedule.steps` says when each starts. Tiles may come in any order, but a call that would spoil the product fails with a `Refusal`: a store with a contribution missing, say, or one added twice.
+
+A load never pauses, and above speed 1 it moves down the grid faster than the skewed rows do. So a load that waits for rows starts later at a higher speed, and ends on the same cycle after them. That wait shows as draining. A higher speed never adds cycles, but it may need spare banks to save many. These are the cycles for 1 by 2,048 by 1,000 on the default grid:
+
+| `weight_banks` | Speed 1 | Speed 2 | Speed 4 |
+|-|-|-|-|
+| 2 | 65,601 | 65,569 | 65,553 |
+| 4 | 65,601 | 32,833 | 32,801 |
+| 16 | 65,601 | 32,833 | 16,449 |
 
 ## Reusing weights
 
@@ -106,7 +115,7 @@ The best size saves 23 cycles against size 1.
 | `comparison.best`, `cycles_saved()`, `text()` | The entry with the fewest cycles, then the fewest loads, then the smallest size; what it saves against size 1; and the table. |
 | `Program.best_plan(design, shape)` | The grouped plan of that best size. |
 
-"Best" means among these sizes, and not among all programs. One with some other order may be faster.
+"Best" means among these sizes, and not among all programs. One with some other order may be faster. A size's plan has the same instructions at every load speed, but the best size may differ.
 
 A comparison keeps no instructions, and once a plan's timing repeats from one column tile to a later one, it just counts the repeats. On the default design, 100,000 by 2,048 by 20,000 takes about 4 ms and 1 MB, and with 64 accumulators about 4 s. If there are too few column tiles to repeat, each size takes about as long as planning it would. `best_plan` builds a whole program, which for that job takes gigabytes.
 
@@ -130,14 +139,15 @@ Proved, for every design, program and pair of matrices:
 - **Weights.** When a row is in a cell, its bank holds the tile that it needs. That tile's load has finished, and no other load of the bank has changed the cell since.
 - **Stores.** A stored tile got each of its contributions exactly once since its multiply, over all of its rows, and nothing else. The store starts after all those sums have arrived, and ends before its accumulator is used again. No tile is stored twice.
 - **Waiting.** No instruction could start a cycle sooner without breaking the table above or its unit's order, given its bank and its accumulator. The table waits for whole tiles, so a processor that tracked single rows could wait less.
+- **Load speed.** The schedule gives each load `rows / load_speed` cycles, rounded up. If two programs have the same instructions, with the same banks, and their designs differ only in load speed, the one with the higher speed takes no more cycles. That the same calls give the same instructions at every speed is only tested.
 - **Calls.** A call is accepted exactly when what it names exists and it can't spoil or repeat a tile. It then adds the one instruction that was asked for, and a refused call leaves the program as it was. A plan that's returned stores every tile.
 - **Grouped plans.** A group size is accepted exactly when it's from 1 to the number of accumulators. Every grouped plan and best plan that's returned stores every tile, so `run` gives the same product and `wrapped` for it as for `Program.plan`.
 - **The best size.** A comparison has one entry for each of its sizes, in order, and `best` is the entry with the fewest cycles, then the fewest loads, then the smallest size. The figures in the entries are only tested.
 
-The proofs stop in two places. They're about calls that return, so they don't rule out a panic. And those on weights, stores and waiting (proved.stet and schedule.stet) are about the cycles in the schedule, and not about the `Simulation` that follows it.
+The proofs stop in two places. They're about calls that return, so they don't rule out a panic. And those on weights, stores, waiting and load speed (proved.stet and schedule.stet) are about the cycles in the schedule, and not about the `Simulation` that follows it.
 
 Only tested:
-- `Simulation` gives the schoolbook product, and each cell shows the right row, value, weight and sum on every cycle. That's tried on planned and random programs, ragged and empty sizes, and any accumulator width.
+- `Simulation` gives the schoolbook product, and each cell shows the right row, value, weight and sum on every cycle. That's tried on planned and random programs, ragged and empty sizes, any accumulator width, and several load speeds.
 - `run`, the three kinds of plan and `Comparison.new` don't panic on those inputs.
 - The table's waits last just as long as the rows, loads and stores that they wait for, and loads take the banks in turn, by comparison with a model that watches markers cross a grid.
 - A plan takes the accumulators in turn, doesn't load the same weights twice in a row, and keeps the default grid fed. Nothing says that it's the fastest program.
