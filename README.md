@@ -73,7 +73,7 @@ by_hand.store(accumulator: 0)
 
 Loads, streams and stores have a unit each, which runs them one at a time and in order. The three units work side by side. `program.schedule.steps` says when each starts. Tiles may come in any order, but a call that would spoil the product fails with a `Refusal`: a store with a contribution missing, say, or one added twice.
 
-A load never pauses, and above speed 1 it moves down the grid faster than the skewed rows do. So a load that waits for rows starts later at a higher speed, and ends on the same cycle after them. That wait shows as draining. A higher speed never adds cycles, but it may need spare banks to save many. These are the cycles for 1 by 2,048 by 1,000 on the default grid:
+A load never pauses, and above speed 1 it moves down the grid faster than the skewed rows do. So it gives the rows that need its bank a longer head start, which shows as draining. At any speed, it ends no sooner than the last of them leaves the grid. A higher speed never adds cycles, but it may need spare banks to save many. These are the cycles for 1 by 2,048 by 1,000 on the default grid:
 
 | `weight_banks` | Speed 1 | Speed 2 | Speed 4 |
 |-|-|-|-|
