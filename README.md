@@ -138,18 +138,18 @@ Proved, for every design, program and pair of matrices:
 - **The product.** Each entry that `run` returns is the ordinary product's, wrapped to the accumulator's width, and `wrapped` counts just those that didn't fit. That covers cutting ragged tiles, packing them and the vector code, whose own sums never overflow. `run` fails only if the shapes don't match or a tile is left unstored. The claims are in systolic.stet, and their terms are in product.stet, exact.stet and design.stet.
 - **Weights.** When a row is in a cell, its bank holds the tile that it needs. That tile's load has finished, and no other load of the bank has changed the cell since.
 - **Stores.** A stored tile got each of its contributions exactly once since its multiply, over all of its rows, and nothing else. The store starts after all those sums have arrived, and ends before its accumulator is used again. No tile is stored twice.
-- **Waiting.** No instruction could start a cycle sooner without breaking the table above or its unit's order, given its bank and its accumulator. The table waits for whole tiles, so a processor that tracked single rows could wait less.
-- **Load speed.** The schedule gives each load `rows / load_speed` cycles, rounded up. If two programs have the same instructions, with the same banks, and their designs differ only in load speed, the one with the higher speed takes no more cycles. That the same calls give the same instructions at every speed is only tested.
-- **Calls.** A call is accepted exactly when what it names exists and it can't spoil or repeat a tile. It then adds the one instruction that was asked for, and a refused call leaves the program as it was. A plan that's returned stores every tile.
-- **Grouped plans.** A group size is accepted exactly when it's from 1 to the number of accumulators. Every grouped plan and best plan that's returned stores every tile, so `run` gives the same product and `wrapped` for it as for `Program.plan`.
-- **The best size.** A comparison has one entry for each of its sizes, in order, and `best` is the entry with the fewest cycles, then the fewest loads, then the smallest size. The figures in the entries are only tested.
+- **Waiting.** An instruction starts as soon as its unit is free and it has what it waits for, as listed under "The processor". That's for the bank and the accumulator that it was given. Those waits are for whole tiles, so a processor that tracked single rows could wait less.
+- **Load speed.** The schedule gives each load `rows / load_speed` cycles, rounded up. Raising the speed never adds cycles, as long as the instructions stay the same and each uses the same bank. That they do is only tested.
+- **Calls.** A call is accepted exactly when what it names exists and it can't spoil or repeat a tile. It then adds the one instruction that was asked for, and a refused call leaves the program as it was.
+- **Plans.** The plain, grouped and best plans all store every tile, so `run` gives the same product and `wrapped` for each. A group size is accepted exactly when it's from 1 to the number of accumulators.
+- **The best size.** A comparison has one entry for each of its sizes, in order, and `best` is the entry with the fewest cycles, then the fewest loads, then the smallest size. That the figures are right, and that `best_plan` builds that size, are only tested.
 
-The proofs stop in two places. They're about calls that return, so they don't rule out a panic. And those on weights, stores, waiting and load speed (proved.stet and schedule.stet) are about the cycles in the schedule, and not about the `Simulation` that follows it.
+The proofs have two limits. They're about calls that return, so they don't rule out a panic, or say how long a call takes. And those on weights, stores, waiting and load speed (proved.stet and schedule.stet) are about `program.schedule`, and not about what a `Simulation`, a `Timeline` or a `Comparison` shows.
 
 Only tested:
 - `Simulation` gives the schoolbook product, and each cell shows the right row, value, weight and sum on every cycle. That's tried on planned and random programs, ragged and empty sizes, any accumulator width, and several load speeds.
 - `run`, the three kinds of plan and `Comparison.new` don't panic on those inputs.
-- The table's waits last just as long as the rows, loads and stores that they wait for, and loads take the banks in turn, by comparison with a model that watches markers cross a grid.
+- Each wait lasts just as long as the rows, loads and stores that it waits for, and loads take the banks in turn. That's compared with a model that watches markers cross a grid.
 - A plan takes the accumulators in turn, doesn't load the same weights twice in a row, and keeps the default grid fed. Nothing says that it's the fastest program.
 - A grouped plan has the order in NOTES.md, by comparison with a plain model, and size 1 gives `Program.plan`.
 - Each figure in a comparison is what building that plan gives, with or without repeats, and the best plan takes no more cycles than any grouped plan. A comparison of 100,000 by 2,048 by 20,000 stays under 100 MB.
