@@ -174,6 +174,22 @@ test "a column isn't a repeat just because it begins with the same bank and accu
   expect_built_costs(Design { rows, columns, tile_height, weight_banks, accumulators }, shape)
 }
 
+test "an accumulator beyond the number of row tiles can still save cycles" {
+  (accumulators, cycles, best) = each((3, 1520, 2), (4, 1320, 3), (5, 1120, 3), (7, 1020, 3))
+  design = Design {
+    rows: 4,
+    columns: 3,
+    tile_height: 2,
+    weight_banks: 3,
+    accumulators,
+    load_speed: 2,
+  }
+
+  comparison = Comparison.new(design, Shape { rows: 5, depth: 6, columns: 301 })
+  expect comparison.entries.map(entry => entry.cycles) == [1622, 1420, cycles]
+  expect comparison.best.group_size == best
+}
+
 test "the repeats of a rhythm are counted, and not followed" {
   expect_cheap(() => {
     comparison = Comparison.new(Design {}, Shape { rows: 256, depth: 256, columns: 32 << 40 })
