@@ -200,6 +200,50 @@ test "the repeats of a rhythm are counted, and not followed" {
   })
 }
 
+// A small grid, and a job that's a few tiles tall and deep.
+data Narrow { grid: (Few, Few), tile_height: Few, load_speed: Few, rows: Few, depth: Few }
+
+fn Narrow.design(self, weight_banks: Count, accumulators: Count) -> Design {
+  Design {
+    rows: @grid.0,
+    columns: @grid.1,
+    tile_height: @tile_height,
+    weight_banks,
+    accumulators,
+    load_speed: @load_speed,
+  }
+}
+
+fn Narrow.shape(self, columns: Size) -> Shape {
+  Shape { rows: 2 * @rows - 1, depth: 2 * @depth - 1, columns }
+}
+
+// No Narrow job can keep this many of a part busy.
+const plenty = 64
+
+type Spare = Int where plenty <= it <= 1 << 40
+
+test "spare accumulators change no figure of a long comparison, and cost little" (
+  job: Narrow,
+  weight_banks: Few,
+  accumulators: Spare,
+) {
+  shape = job.shape(columns: 1 << 45)
+  expect_cheap(() => {
+    expect Comparison.new(job.design(weight_banks, accumulators), shape).entries
+      == Comparison.new(job.design(weight_banks, plenty), shape).entries
+  }, megabytes: 1)
+}
+
+test "each figure is what building that plan gives, from too few parts to more than enough" (
+  job: Narrow,
+  weight_banks: Many,
+  accumulators: Many,
+  columns: Many,
+) {
+  expect_built_costs(job.design(weight_banks, accumulators), job.shape(3 * columns))
+}
+
 test "the text has a line for each size, marks the best, and says what it saves" {
   expect "{Comparison.new(small, ragged)}" == """
     size  cycles  loads  working  padding  filling  draining  loading  storing
