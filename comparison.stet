@@ -72,24 +72,33 @@ fn cost_of(design: Design, shape: Shape, group_size: Count) -> PlanCost {
     return PlanCost { group_size, cycles: 0, loads: 0, tally: Tally.new() }
   }
 
+  // A dry run adds the other parts as it comes to them, so that spare ones cost nothing.
+  first_parts = Design { ..design, accumulators: 1 }
   tiling = design.tiling(shape)
   var dry_run = DryRun {
     design,
     order: Order { tiling, accumulators: design.accumulators, group_size },
-    units: Units.new(design),
-    causes: Causes.new(design, tiling),
+    units: Units.new(first_parts),
+    causes: Causes.new(first_parts, tiling),
   }
 
   // A ragged last column tile has more padding, so it's never a repeat of the others.
-  dry_run.add_whole_columns(until: shape.columns / design.columns)
-  if dry_run.column < tiling.columns.tiles() { dry_run.add_column() }
+  repeats = dry_run.follow_to_repeats(until: shape.columns / design.columns)
+  while dry_run.columns + repeats.columns < tiling.columns.tiles() {
+    dry_run.add_column(dry_run.columns + repeats.columns)
+  }
 
   cycles = dry_run.units.cycles()
   dry_run.tally.add_stretch(dry_run.causes.last_stretch(dry_run.units.drained(), cycles), design)
-  PlanCost { group_size, cycles, loads: dry_run.loads, tally: dry_run.tally }
+  PlanCost {
+    group_size,
+    cycles: cycles + repeats.cycles,
+    loads: dry_run.loads + repeats.loads,
+    tally: dry_run.tally,
+  }
 }
 
-// A plan that's been timed up to the start of a column tile, with the code that Schedule and
+// Some of a plan's column tiles, timed as if there were no others, with the code that Schedule and
 // Timeline use. It keeps none of the steps.
 type DryRun {
   design: Design,
@@ -97,16 +106,20 @@ type DryRun {
   units: Units,
   causes: Causes,
   latest_load: Load? = none,
-  column: Size = 0,
+  columns: Size = 0,
   loads: Int = 0,
   tally: Tally = Tally.new(),
 }
 
-fn DryRun.add_column(edit self) {
-  (design, order, column) = (@design, @order, @column)
-  order.each_instruction(column, (instruction, _) => match instruction {
+// What the column tiles that a dry run leaves out would add. Its tally has them already.
+data Repeats { columns: Size = 0, cycles: Cycle = 0, loads: Int = 0 }
+
+fn DryRun.add_column(edit self, column_tile: Size) {
+  @add_parts_for_column()
+  (design, order) = (@design, @order)
+  order.each_instruction(@columns, (instruction, _) => match instruction {
     :load(depth_tile) => {
-      load = @units.start_load(design, @latest_load, depth_tile, column)
+      load = @units.start_load(design, @latest_load, depth_tile, column_tile)
       @causes.add_load(load)
       @latest_load = load
       @loads += 1
@@ -123,49 +136,81 @@ fn DryRun.add_column(edit self) {
     }
   })
 
-  @column += 1
+  @columns += 1
+}
+
+fn DryRun.add_parts_for_column(edit self) {
+  accumulators = min(@design.accumulators, (@columns + 1) * @order.tiling.rows.tiles())
+  @units.grow_to(accumulators)
+  @causes.grow_to(accumulators)
 }
 
 // Most plans soon settle into a rhythm that repeats every few column tiles. This finds it by
-// Brent's method, which keeps just one earlier state, and then counts the repeats without following
-// them.
-fn DryRun.add_whole_columns(edit self, until: Size) {
+// Brent's method, which keeps just one earlier state, and then counts the repeats that fit before
+// `until` without following them.
+fn DryRun.follow_to_repeats(edit self, until: Size) -> Repeats {
   var kept: DryRun? = none, next_to_keep = 1
-  while @column < until {
-    @add_column()
+  while @columns < until {
+    @add_column(@columns)
     if kept is some(earlier) and @is_repeat_of(earlier) {
-      @repeat_since(earlier, times: (until - @column) / (@column - earlier.column))
+      period = @columns - earlier.columns
+      times = (until - @columns) / period
+      @tally.repeat_since(earlier.tally, times)
+      return Repeats {
+        columns: times * period,
+        cycles: times * (@units.feeder_free - earlier.units.feeder_free),
+        loads: times * (@loads - earlier.loads),
+      }
     }
 
-    if @column >= next_to_keep and @has_used_every_part() {
+    // There's no repeat to find until every bank has been used.
+    if @columns >= next_to_keep and @loads >= @design.weight_banks {
       kept = self
-      next_to_keep = 2 * @column
+      next_to_keep = 2 * @columns
     }
   }
+
+  Repeats {}
 }
 
-// Until then there's no repeat to find, so spare parts aren't worth copying.
-fn DryRun.has_used_every_part(self) -> Bool {
-  @loads >= @design.weight_banks and @column * @order.tiling.rows.tiles() >= @design.accumulators
-}
-
-// Whether all that affects the next instructions is as it was, but later. Whole column tiles have
-// the same instructions, and only differences between cycles matter, so the same will happen again.
+// Whether the same waits will come again. Whole column tiles have the same instructions, and only
+// differences between cycles matter. Parts are taken in turn, so it matters how soon each one's
+// turn comes, and not which it is. Between column tiles, `causes` knows nothing that `units`
+// doesn't.
 fn DryRun.is_repeat_of(self, earlier: DryRun) -> Bool {
-  delay = @units.feeder_free - earlier.units.feeder_free
-  @latest_load?.bank == earlier.latest_load?.bank
-    and @order.first_accumulator(@column) == @order.first_accumulator(earlier.column)
-    and @units == earlier.units.delayed(delay)
-    and @causes == earlier.causes.delayed(delay)
+  @stores_repeat(earlier) and @loads_repeat(earlier)
 }
 
-// This leaves `latest_load` alone, since a column tile begins with a load, which only needs its
-// bank.
-fn DryRun.repeat_since(edit self, earlier: DryRun, times: Size) {
-  delay = times * (@units.feeder_free - earlier.units.feeder_free)
-  @units = @units.delayed(delay)
-  @causes = @causes.delayed(delay)
-  @column += times * (@column - earlier.column)
-  @loads += times * (@loads - earlier.loads)
-  @tally.repeat_since(earlier.tally, times)
+// How long after the feeder is free a cycle comes. It's negative for an earlier one.
+fn DryRun.lag(self, cycle: Cycle) -> Int { cycle - @units.feeder_free }
+
+fn DryRun.stores_repeat(self, earlier: DryRun) -> Bool {
+  storer_lag = @lag(@units.storer_free)
+  if storer_lag != earlier.lag(earlier.units.storer_free) { return false }
+
+  // The unused accumulators come first, and none is busy for longer than the storer.
+  unused = @design.accumulators - @units.accumulator_free.size
+  for turn in unused..min(@design.accumulators, storer_lag) {
+    if @accumulator_lags(turn) != earlier.accumulator_lags(turn) { return false }
+  }
+
+  true
+}
+
+// When an accumulator has its sums, and when it's free, if `turn` others are taken before it. Each
+// of those gets a pass first, so a lag of up to `turn` cycles is as good as none.
+fn DryRun.accumulator_lags(self, turn: Size) -> (Int, Int) {
+  accumulator = (@order.first_accumulator(@columns) + turn) % @design.accumulators
+  if accumulator >= @units.accumulator_free.size { return (turn, turn) }
+  (
+    max(@lag(@units.sums_arrived[accumulator]), turn),
+    max(@lag(@units.accumulator_free[accumulator]), turn),
+  )
+}
+
+fn DryRun.loads_repeat(self, earlier: DryRun) -> Bool {
+  @latest_load?.bank == earlier.latest_load?.bank
+    and @lag(@units.loader_free) == earlier.lag(earlier.units.loader_free)
+    and @units.bank_free.map(free => @lag(free))
+      == earlier.units.bank_free.map(free => earlier.lag(free))
 }

@@ -45,12 +45,12 @@ pub type Step = load(Load) | pass(Pass) | store(Store)
 // All that decides when the next instruction can start, so a program can be timed without keeping
 // its steps. Each Cycle here is the first on which that part is free.
 internal type Units {
-  loader_free: Cycle = 0,
+  internal readonly loader_free: Cycle = 0,
   internal readonly feeder_free: Cycle = 0,
-  storer_free: Cycle = 0,
-  bank_free: List<Cycle>,
-  sums_arrived: List<Cycle>,
-  accumulator_free: List<Cycle>,
+  internal readonly storer_free: Cycle = 0,
+  internal readonly bank_free: List<Cycle>,
+  internal readonly sums_arrived: List<Cycle>,
+  internal readonly accumulator_free: List<Cycle>,
 }
 
 internal fn Units.new(design: Design) -> Units {
@@ -117,19 +117,10 @@ internal inline fn Units.start_store(
   Store { start, height, accumulator, tile }
 }
 
-internal fn Units.delayed(self, delay: Cycle) -> Units {
-  Units {
-    loader_free: @loader_free + delay,
-    feeder_free: @feeder_free + delay,
-    storer_free: @storer_free + delay,
-    bank_free: all_delayed(@bank_free, delay),
-    sums_arrived: all_delayed(@sums_arrived, delay),
-    accumulator_free: all_delayed(@accumulator_free, delay),
-  }
-}
-
-internal fn all_delayed(cycles: [Cycle], delay: Cycle) -> List<Cycle> {
-  List<Cycle>.filled_by(cycles.size, at => cycles[at] + delay)
+// Adds parts that have never been used, until there are this many.
+internal fn Units.grow_to(edit self, accumulators: Size) {
+  @sums_arrived.grow_to(accumulators, 0)
+  @accumulator_free.grow_to(accumulators, 0)
 }
 
 internal fn Units.drained(self) -> Cycle {

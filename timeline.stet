@@ -7,7 +7,7 @@ part pictures
 import unicode
 import ./design { Design, Tiling }
 import ./program { Program }
-import ./schedule { Cycle, Load, Pass, Store, all_delayed }
+import ./schedule { Cycle, Load, Pass, Store }
 
 // The last four are the reasons for waiting.
 pub table Activity | symbol: Char | meaning: Str {
@@ -118,18 +118,10 @@ internal inline fn Causes.add_pass(edit self, pass: Pass) -> Stretch {
   stretch
 }
 
-internal fn Causes.delayed(self, delay: Cycle) -> Causes {
-  Causes {
-    design: @design,
-    tiling: @tiling,
-    previous_end: if @previous_end is some(end) { end + delay } else { none },
-    loader_free: @loader_free + delay,
-    bank_free: all_delayed(@bank_free, delay),
-    sums_arrived: all_delayed(@sums_arrived, delay),
-    load_held_until: @load_held_until + delay,
-    store_held_until: @store_held_until + delay,
-    accumulator_held_until: all_delayed(@accumulator_held_until, delay),
-  }
+// Adds parts that have never been used, until there are this many.
+internal fn Causes.grow_to(edit self, accumulators: Size) {
+  @sums_arrived.grow_to(accumulators, 0)
+  @accumulator_held_until.grow_to(accumulators, 0)
 }
 
 internal fn Causes.last_stretch(self, drained: Cycle, cycles: Cycle) -> Stretch {
