@@ -3,6 +3,7 @@ import systolic { Comparison, Design, PlanCost, Shape }
 import tasks
 
 const large = Shape { rows: 100_000, depth: 2048, columns: 20_000 }
+const huge = Shape { rows: 1_000_000, depth: 2048, columns: 1_000_000 }
 
 fn compare(design: Design, shape: Shape) -> Comparison {
   start = Clock.monotonic()
@@ -31,4 +32,14 @@ fn main() {
   for (accumulators, size, loads) in [(128, 112, 280_000), (256, 196, 160_000)] {
     check(compare(Design { accumulators }, large).best, size, cycles: 4_000_000_223, loads)
   }
+
+  for weight_banks in [25, 100] {
+    comparison = compare(Design { weight_banks, accumulators: 16 }, huge)
+    check(comparison.entries[0], size: 1, cycles: 2_000_000_000_159, loads: 15_626_000_000)
+    check(comparison.best, size: 14, cycles: 2_000_000_000_159, loads: 1_118_000_000)
+  }
+
+  seven_banks = compare(Design { weight_banks: 7, accumulators: 64 }, large)
+  check(seven_banks.best, size: 11, cycles: 4_000_000_127, loads: 2_880_000)
+  if seven_banks.cycles_saved() != 0 { panic("it saves {seven_banks.cycles_saved()}") }
 }
