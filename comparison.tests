@@ -235,6 +235,19 @@ test "spare accumulators change no figure of a long comparison, and cost little"
   }, megabytes: 1)
 }
 
+test "spare banks change no figure of a long comparison, and cost little" (
+  job: Narrow,
+  weight_banks: Spare,
+  few: Few,
+  spare: Spare,
+) {
+  (accumulators, shape) = (each(Int(few), Int(spare)), job.shape(columns: 1 << 45))
+  expect_cheap(() => {
+    expect Comparison.new(job.design(weight_banks, accumulators), shape).entries
+      == Comparison.new(job.design(plenty, accumulators), shape).entries
+  }, megabytes: 1)
+}
+
 test "each figure is what building that plan gives, from too few parts to more than enough" (
   job: Narrow,
   weight_banks: Many,
