@@ -73,7 +73,7 @@ fn cost_of(design: Design, shape: Shape, group_size: Count) -> PlanCost {
   }
 
   // A dry run adds the other parts as it comes to them, so that spare ones cost nothing.
-  first_parts = Design { ..design, accumulators: 1 }
+  first_parts = Design { ..design, weight_banks: 1, accumulators: 1 }
   tiling = design.tiling(shape)
   var dry_run = DryRun {
     design,
@@ -140,9 +140,12 @@ fn DryRun.add_column(edit self, column_tile: Size) {
 }
 
 fn DryRun.add_parts_for_column(edit self) {
-  accumulators = min(@design.accumulators, (@columns + 1) * @order.tiling.rows.tiles())
-  @units.grow_to(accumulators)
-  @causes.grow_to(accumulators)
+  row_tiles = @order.tiling.rows.tiles()
+  most_loads = row_tiles.ceil_div(@order.group_size) * @order.tiling.depth.tiles()
+  banks = min(@design.weight_banks, @loads + most_loads)
+  accumulators = min(@design.accumulators, (@columns + 1) * row_tiles)
+  @units.grow_to(banks, accumulators)
+  @causes.grow_to(banks, accumulators)
 }
 
 // Most plans soon settle into a rhythm that repeats every few column tiles. This finds it by
@@ -163,8 +166,7 @@ fn DryRun.follow_to_repeats(edit self, until: Size) -> Repeats {
       }
     }
 
-    // There's no repeat to find until every bank has been used.
-    if @columns >= next_to_keep and @loads >= @design.weight_banks {
+    if @columns >= next_to_keep {
       kept = self
       next_to_keep = 2 * @columns
     }
@@ -208,9 +210,31 @@ fn DryRun.accumulator_lags(self, turn: Size) -> (Int, Int) {
   )
 }
 
+// A loader that outruns the feeder gains on it until it has filled the banks, however many there
+// are. But once no pass waits for weights, loading them sooner still changes nothing.
 fn DryRun.loads_repeat(self, earlier: DryRun) -> Bool {
-  @latest_load?.bank == earlier.latest_load?.bank
-    and @lag(@units.loader_free) == earlier.lag(earlier.units.loader_free)
-    and @units.bank_free.map(free => @lag(free))
-      == earlier.units.bank_free.map(free => earlier.lag(free))
+  is_ahead = @tally.of(:loading) == earlier.tally.of(:loading)
+  gain = earlier.lag(earlier.units.loader_free) - @lag(@units.loader_free)
+  if gain < 0 or (gain > 0 and not is_ahead) { return false }
+
+  // A loader that's ahead can't fall behind for a bank that's been free for as long as all of a
+  // repeat's loads take.
+  long_free = (earlier.loads - @loads) * @design.load_cycles()
+  unused = @design.weight_banks - @units.bank_free.size
+  for turn in unused..@design.weight_banks {
+    (lag, earlier_lag) = (@bank_lag(turn), earlier.bank_lag(turn))
+    is_no_worse = is_ahead and lag <= max(earlier_lag, long_free)
+    if lag != earlier_lag and not is_no_worse { return false }
+  }
+
+  true
+}
+
+// When a bank is free, if `turn` others are taken before it. Each of those gets a load and a pass
+// first, so a lag that's over by the time that both could be done is as good as none.
+fn DryRun.bank_lag(self, turn: Size) -> i128 {
+  after_loads = @lag(@units.loader_free) + i128(turn) * @design.load_cycles()
+  harmless = min(after_loads, turn)
+  free = @units.bank_free.get((@loads + turn) % @design.weight_banks) else return harmless
+  max(@lag(free), harmless)
 }

@@ -248,6 +248,17 @@ test "spare banks change no figure of a long comparison, and cost little" (
   }, megabytes: 1)
 }
 
+// The waits for five accumulators vary at first, and the banks keep a record of that for a long
+// time.
+test "a repeat is found while spare banks are still as the first column tiles left them" {
+  design = Design { rows: 128, columns: 128, tile_height: 8, accumulators: 5, load_speed: 32 }
+  shape = Shape { rows: 27_819, depth: 64, columns: 1_000_000_001 }
+  expect_cheap(() => {
+    expect Comparison.new(Design { ..design, weight_banks: 10_000 }, shape).entries
+      == Comparison.new(Design { ..design, weight_banks: 4 }, shape).entries
+  })
+}
+
 test "each figure is what building that plan gives, from too few parts to more than enough" (
   job: Narrow,
   weight_banks: Many,

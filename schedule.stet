@@ -118,7 +118,8 @@ internal inline fn Units.start_store(
 }
 
 // Adds parts that have never been used, until there are this many.
-internal fn Units.grow_to(edit self, accumulators: Size) {
+internal fn Units.grow_to(edit self, banks: Size, accumulators: Size) {
+  @bank_free.grow_to(banks, 0)
   @sums_arrived.grow_to(accumulators, 0)
   @accumulator_free.grow_to(accumulators, 0)
 }

@@ -119,7 +119,8 @@ internal inline fn Causes.add_pass(edit self, pass: Pass) -> Stretch {
 }
 
 // Adds parts that have never been used, until there are this many.
-internal fn Causes.grow_to(edit self, accumulators: Size) {
+internal fn Causes.grow_to(edit self, banks: Size, accumulators: Size) {
+  @bank_free.grow_to(banks, 0)
   @sums_arrived.grow_to(accumulators, 0)
   @accumulator_held_until.grow_to(accumulators, 0)
 }
