@@ -1,6 +1,6 @@
 // Compares the grouped plans for one job, without building them.
 import unicode
-import ./design { Count, Design, Shape }
+import ./design { Axis, Count, Design, Shape, Tiling }
 import ./order { Order }
 import ./schedule { Cycle, Load, Units }
 import ./timeline { Activity, Causes, Tally }
@@ -114,29 +114,55 @@ type DryRun {
 // What the column tiles that a dry run leaves out would add. Its tally has them already.
 data Repeats { columns: Size = 0, cycles: Cycle = 0, loads: Int = 0 }
 
+// A group needs following a pass at a time only on its first and last depth tiles. On those
+// between, nothing holds up any pass but the first, so the whole group streams by like one tall
+// tile.
 fn DryRun.add_column(edit self, column_tile: Size) {
   @add_parts_for_column()
-  (design, order) = (@design, @order)
-  order.each_instruction(@columns, (instruction, _) => match instruction {
-    :load(depth_tile) => {
-      load = @units.start_load(design, @latest_load, depth_tile, column_tile)
-      @causes.add_load(load)
-      @latest_load = load
-      @loads += 1
+  tiling = @order.tiling
+  last_depth = tiling.depth.tiles() - 1
+  ends = Axis { size: min(tiling.depth.tiles(), 2), step: 1 }
+  outline = Order { ..@order, tiling: Tiling { ..tiling, depth: ends } }
+  var group_height: Size = 0, latest_accumulator: Size = 0
+  outline.each_instruction(@columns, (instruction, _) => match instruction {
+    :load(0) => {
+      @add_load(0, column_tile)
+      group_height = 0
     }
-    :multiply(tile, accumulator) | :accumulate(tile, accumulator) => {
-      height = order.tiling.rows.length(tile.row)
-      is_first = instruction is :multiply(_, _)
-      pass = @units.start_pass(design, @latest_load, tile.row, height, accumulator, is_first)
-      @tally.add_stretch(@causes.add_pass(pass), design)
+    :multiply(tile, accumulator) => {
+      height = tiling.rows.length(tile.row)
+      @add_pass(height, accumulator, is_first: true)
+      group_height += height
+      latest_accumulator = accumulator
     }
-    :store(tile, accumulator) => {
-      height = order.tiling.rows.length(tile.row)
-      @causes.add_store(@units.start_store(tile, height, accumulator))
+    :load(_) => {
+      for depth_tile in 1..last_depth {
+        @add_load(depth_tile, column_tile)
+        @add_pass(group_height, latest_accumulator, is_first: false)
+      }
+
+      @add_load(last_depth, column_tile)
     }
+    :accumulate(tile, accumulator) =>
+      @add_pass(tiling.rows.length(tile.row), accumulator, is_first: false)
+    :store(tile, accumulator) =>
+      @causes.add_store(@units.start_store(tile, tiling.rows.length(tile.row), accumulator))
   })
 
   @columns += 1
+}
+
+inline fn DryRun.add_load(edit self, depth_tile: Size, column_tile: Size) {
+  load = @units.start_load(@design, @latest_load, depth_tile, column_tile)
+  @causes.add_load(load)
+  @latest_load = load
+  @loads += 1
+}
+
+// Only a pass's height affects its timing, and not which rows it has.
+inline fn DryRun.add_pass(edit self, height: Count, accumulator: Size, is_first: Bool) {
+  pass = @units.start_pass(@design, @latest_load, row_tile: 0, height, accumulator, is_first)
+  @tally.add_stretch(@causes.add_pass(pass), @design)
 }
 
 fn DryRun.add_parts_for_column(edit self) {

@@ -39,6 +39,9 @@ fn main() {
     check(comparison.best, size: 14, cycles: 2_000_000_000_159, loads: 1_118_000_000)
   }
 
+  generous = compare(Design { weight_banks: 1000, accumulators: 1024 }, huge)
+  check(generous.entries[13], size: 14, cycles: 2_000_000_000_159, loads: 1_118_000_000)
+
   seven_banks = compare(Design { weight_banks: 7, accumulators: 64 }, large)
   check(seven_banks.best, size: 11, cycles: 4_000_000_127, loads: 2_880_000)
   if seven_banks.cycles_saved() != 0 { panic("it saves {seven_banks.cycles_saved()}") }
