@@ -26,8 +26,17 @@ pub fn Comparison.new(design: Design, shape: Shape) -> Comparison {
     == max(1, min(design.accumulators, shape.rows.ceil_div(design.tile_height)))
 
   // A size above the number of row tiles makes the same one group.
-  largest = max(1, min(design.accumulators, design.tiling(shape).rows.tiles()))
-  entries = List.filled_by(largest, at => cost_of(design, shape, at + 1))
+  tiling = design.tiling(shape)
+  largest = max(1, min(design.accumulators, tiling.rows.tiles()))
+
+  // With one depth tile, every size gives the same program.
+  plain = cost_of(design, shape, 1)
+  entries = List.filled_by(largest, at => if at == 0 or tiling.depth.tiles() == 1 {
+    PlanCost { ..plain, group_size: at + 1 }
+  } else {
+    cost_of(design, shape, at + 1)
+  })
+
   best = entries.min_by(entry => (entry.cycles, entry.loads, entry.group_size))
     else panic("size 1 has an entry")
   Comparison { best, entries }

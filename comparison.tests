@@ -259,6 +259,13 @@ test "a repeat is found while spare banks are still as the first column tiles le
   })
 }
 
+test "more sizes cost next to nothing when there's one depth tile" {
+  expect_cheap(() => {
+    shape = Shape { rows: 10_000 * 128, depth: 8, columns: 1000 }
+    expect Comparison.new(Design { accumulators: 100_000 }, shape).entries.size == 10_000
+  })
+}
+
 test "each figure is what building that plan gives, from too few parts to more than enough" (
   job: Narrow,
   weight_banks: Many,
