@@ -227,11 +227,9 @@ fn DryRun.stores_repeat(self, earlier: DryRun) -> Bool {
 
   // The unused accumulators come first, and none is busy for longer than the storer.
   unused = @design.accumulators - @units.accumulator_free.size
-  for turn in unused..min(@design.accumulators, storer_lag) {
-    if @accumulator_lags(turn) != earlier.accumulator_lags(turn) { return false }
-  }
-
-  true
+  all_turns(unused, min(@design.accumulators, storer_lag), turn => {
+    @accumulator_lags(turn) == earlier.accumulator_lags(turn)
+  })
 }
 
 // When an accumulator has its sums, and when it's free, if `turn` others are taken before it. Each
@@ -256,13 +254,10 @@ fn DryRun.loads_repeat(self, earlier: DryRun) -> Bool {
   // repeat's loads take.
   long_free = (earlier.loads - @loads) * @design.load_cycles()
   unused = @design.weight_banks - @units.bank_free.size
-  for turn in unused..@design.weight_banks {
+  all_turns(unused, @design.weight_banks, turn => {
     (lag, earlier_lag) = (@bank_lag(turn), earlier.bank_lag(turn))
-    is_no_worse = is_ahead and lag <= max(earlier_lag, long_free)
-    if lag != earlier_lag and not is_no_worse { return false }
-  }
-
-  true
+    lag == earlier_lag or (is_ahead and lag <= max(earlier_lag, long_free))
+  })
 }
 
 // When a bank is free, if `turn` others are taken before it. Each of those gets a load and a pass
@@ -272,4 +267,15 @@ fn DryRun.bank_lag(self, turn: Size) -> i128 {
   harmless = min(after_loads, turn)
   free = @units.bank_free.get((@loads + turn) % @design.weight_banks) else return harmless
   max(@lag(free), harmless)
+}
+
+// Two states of a long rhythm agree over long runs of turns, so this tries distant ones first.
+fn all_turns(from: Size, until: Int, agrees: fn(Size) -> Bool) -> Bool {
+  for step in [4096, 64, 1] {
+    for turn in from..until by step {
+      if not agrees(turn) { return false }
+    }
+  }
+
+  true
 }

@@ -259,6 +259,16 @@ test "a repeat is found while spare banks are still as the first column tiles le
   })
 }
 
+// The grid is so wide that every bank or accumulator is taken before the first is free again.
+test "the search for a long rhythm doesn't compare every part after each column tile" {
+  (weight_banks, accumulators) = each((30_000, 1_000_000), (1_000_000, 30_000))
+  design = Design { rows: 1, columns: 32_768, weight_banks, accumulators }
+  expect_cheap(() => {
+    comparison = Comparison.new(design, Shape { rows: 1, depth: 1, columns: 1 << 50 })
+    expect comparison.best.loads == 1 << 35
+  })
+}
+
 test "more sizes cost next to nothing when there's one depth tile" {
   expect_cheap(() => {
     shape = Shape { rows: 10_000 * 128, depth: 8, columns: 1000 }
