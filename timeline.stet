@@ -203,7 +203,8 @@ internal inline fn Tally.add_stretch(edit self, stretch: Stretch, design: Design
   @add(:working, i128(stretch.height) * real_cells)
   @add(:padding, i128(stretch.height) * (rows * columns - real_cells))
   if stretch.is_between_passes() {
-    @add_spans(stretch.waits(0), rows * columns)
+    // Most passes don't wait at all.
+    if stretch.previous_end != stretch.start { @add_spans(stretch.waits(0), rows * columns) }
     return
   }
 
