@@ -1,4 +1,4 @@
-import ./helpers { expect_cheap, random_matrix }
+import ./helpers { expect_cheap, plain_product, random_matrix }
 
 const design_2x2 = Design { rows: 2, columns: 2, weight_banks: 1 }
 
@@ -38,6 +38,31 @@ test "a simulation keeps no sums for the accumulators that its program doesn't u
     plan = Program.plan(Design { accumulators: 10_000 }, shape_of(left, right))
     expect Simulation.new(plan, left, right).finish() == run(plan, left, right)
   })
+}
+
+type Few = Int where 1 <= it <= 4
+type Spare = Int where 4 <= it <= 1000
+
+// The job has 160 tiles whose sums take 4 MB in all, and a group's take 100 KB at most.
+test "only the tiles in progress keep their sums, however many accumulators a plan takes" (
+  accumulators: Spare,
+  group_size: Few,
+  depth: Few,
+) {
+  is_simulated = each(false, true)
+  (left, right) = (random_matrix(16_000, depth, 0), random_matrix(depth, 1, 1))
+  design = Design { rows: 2, tile_height: 100, accumulators }
+  plan = Program.grouped_plan(design, shape_of(left, right), group_size)
+  expected = plain_product(left, right, 32)
+  expect_cheap(() => {
+    product = if is_simulated {
+      Simulation.new(plan, left, right).finish()
+    } else {
+      run(plan, left, right)
+    }
+
+    expect product == expected
+  }, megabytes: 1)
 }
 
 test "matrices with no entries cost nothing to multiply, however deep they are" {
