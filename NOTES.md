@@ -10,11 +10,12 @@ None.
 4. Every cycle of every cell is accounted for once, and the account is what the cell really did.
 5. No instruction waits longer than README.md's table and its unit's order require, so the idle time that I see is the design's.
 6. An instruction that's refused leaves my program as it was.
-7. Each figure in a comparison is exactly what I get by building that size's plan and looking at its timeline and instructions.
+7. Each figure in a comparison is exactly what I get by building that size's plan and looking at its timeline and instructions, whatever the numbers of banks and accumulators.
 8. The best plan never takes more cycles than `Program.plan`, or than any grouped plan that the design allows.
 9. Every grouped plan stores every tile, and gives the same product and count of wrapped entries as `Program.plan`.
 10. Every load takes exactly the grid's rows divided by the load speed, rounded up.
 11. Raising the load speed never makes the same instructions take more cycles.
+12. Spare banks and accumulators cost little time and memory, on large jobs as on small ones, apart from the limits that README.md gives.
 
 ## Other rules
 - Inputs are signed bytes. A sum that's too large for the accumulator wraps, as in two's complement, and the result counts the entries that wrapped.
@@ -22,6 +23,7 @@ None.
 - A multiply waits for its accumulator's whole store.
 - A pass uses the latest load, and doesn't name a bank. So a plan may load weights that another bank still holds.
 - Banks and accumulators have no limit but memory.
+- In `run` and in a `Simulation`, only the tiles that are begun and not yet stored take memory for their sums.
 - A short last tile of rows streams only the rows that it has. Padding comes only from the depth and the columns.
 - Weights enter at the top of the grid, bottom row first, and move down by the load speed on each cycle. A load's last cycle moves whatever is left.
 - A load never pauses, so it starts only when it can't catch up with a row that needs its bank's old weights. Above speed 1 that's later than at speed 1, and the extra wait is draining.

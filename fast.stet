@@ -86,6 +86,9 @@ pub fn run(program: Program, left: Matrix<i8>, right: Matrix<i8>) -> Product fai
           proof_only(job),
           proof_only(stored_tiles(steps[..at])),
         )
+
+        // A plan takes every accumulator in turn, so this one may not be needed for a long time.
+        accumulators[store.accumulator] = []
       }
     }
   }

@@ -34,7 +34,7 @@ pub type Simulation {
   values: List<i8?>,
   sums: List<i32>,
 
-  // Those that the program doesn't use are empty.
+  // A bank is empty until its first load, and an accumulator unless it holds some of a tile's sums.
   banks: List<List<i8?>>,
   accumulators: List<List<Int>>,
 }
@@ -60,14 +60,8 @@ pub fn Simulation.new(program: Program, take left: Matrix<i8>, take right: Matri
 
   for step in program.schedule.steps {
     match step {
-      :load(load) => {
-        simulation.banks[load.bank].grow_to(cells, none)
-        simulation.loads.push_back(load)
-      }
-      :pass(pass) => {
-        simulation.accumulators[pass.accumulator].grow_to(pass.height * design.columns, 0)
-        simulation.passes.push_back(pass)
-      }
+      :load(load) => simulation.loads.push_back(load)
+      :pass(pass) => simulation.passes.push_back(pass)
       :store(store) => simulation.stores.push_back(store)
     }
   }
@@ -122,7 +116,10 @@ fn Simulation.store_row(edit self) {
     sums[..@tiling.columns.length(store.tile.column)],
   )
 
-  if row + 1 == store.height { _ = @stores.pop_front() }
+  if row + 1 == store.height {
+    @accumulators[store.accumulator] = []
+    _ = @stores.pop_front()
+  }
 }
 
 // Moves the sums that the bottom row made on the last cycle into the accumulators.
@@ -131,7 +128,12 @@ fn Simulation.collect_sums(edit self) {
   for column in 0..@design.columns {
     wave = @diagonals[bottom + column] else continue
     sum = Int(@sums[bottom * @design.columns + column])
-    edit held = @accumulators[wave.pass.accumulator][wave.row * @design.columns + column]
+    edit accumulator = @accumulators[wave.pass.accumulator]
+    if accumulator.is_empty() {
+      accumulator = List.filled(wave.pass.height * @design.columns, 0)
+    }
+
+    edit held = accumulator[wave.row * @design.columns + column]
     held = if wave.pass.is_first { sum } else { held + sum }
   }
 }
@@ -144,6 +146,7 @@ fn Simulation.shift_weights(edit self) {
   entered = elapsed * @design.load_speed
   entering = min(@design.load_speed, rows - entered)
   edit bank = @banks[load.bank]
+  bank.grow_to(rows * columns, none)
   bank.copy_items(0, entering * columns, entered * columns)
 
   first_row = @tiling.depth.first(load.depth_tile) + rows - entered - entering
