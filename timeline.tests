@@ -376,6 +376,19 @@ test "a chart has a line for each cell" {
     """
 }
 
+test "a chart numbers its first cycle just when it shows no multiple of 10" {
+  (from, until, beginning) = each(
+    (11, 20, "cycle  11\n0,0    .ww######\n"),
+    (31, 100, "cycle  31\n0,0    ssss\n"),
+    (19, 21, "cycle   20\n"),
+    (11, 11, "cycle\n"),
+    (35, 50, "cycle\n"),
+  )
+  design = Design { rows: 2, columns: 2, weight_banks: 1 }
+  timeline = Timeline.new(Program.plan(design, Shape { rows: 9, depth: 3, columns: 2 }))
+  expect timeline.cycles == 35 and timeline.chart(from, until).starts_with(beginning)
+}
+
 test "a chart of a long run is cheap" {
   expect_cheap(() => {
     shape = Shape { rows: 200_000, depth: 1, columns: 1 }
