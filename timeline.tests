@@ -389,6 +389,29 @@ test "a chart numbers its first cycle just when it shows no multiple of 10" {
   expect timeline.cycles == 35 and timeline.chart(from, until).starts_with(beginning)
 }
 
+type Magnitude = Int where 0 <= it <= 50
+type Window = Int where 0 <= it <= 40
+
+test "a chart that shows a cycle has a number, and each number begins above its cycle" (
+  magnitude: Magnitude,
+  before_end: Window,
+  length: Window,
+) {
+  rows = 1 << magnitude
+  design = Design { rows: 1, columns: 1, tile_height: rows }
+  timeline = Timeline.new(Program.plan(design, Shape { rows, depth: 1, columns: 1 }))
+  from = max(timeline.cycles + 2 - before_end, 0)
+  lines = timeline.chart(from, from + length).lines().map(line => copy line)
+  margin = "cycle  ".size
+  (ruler, shown) = (lines[0], max(lines[1].size - margin, 0))
+  expect (ruler.words().count() > 1) == (shown > 0)
+  for at in 1..ruler.size {
+    if ruler[at - 1] == ' ' and ruler[at] != ' ' {
+      expect margin <= at < margin + shown and ruler[at..].cut(' ').0 == "{from + at - margin}"
+    }
+  }
+}
+
 test "a chart of a long run is cheap" {
   expect_cheap(() => {
     shape = Shape { rows: 200_000, depth: 1, columns: 1 }
