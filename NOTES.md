@@ -16,6 +16,7 @@ None.
 10. Every load takes exactly the grid's rows divided by the load speed, rounded up.
 11. Raising the load speed never makes the same instructions take more cycles.
 12. Spare banks and accumulators cost little time and memory, on large jobs as on small ones, apart from the limits that README.md gives.
+13. Every chart that shows a cycle has a number on its ruler, and each number begins above the cycle that it names.
 
 ## Other rules
 - Inputs are signed bytes. A sum that's too large for the accumulator wraps, as in two's complement, and the result counts the entries that wrapped.
@@ -33,6 +34,7 @@ None.
 - If any size is 0, the plan is empty and takes no cycles. With no depth, the product is all zeros.
 - A gap between two streams keeps its cause as it marches through the grid, so a cell may show `loading` some cycles after that load has ended. The grid is only `filling` at the start of a program.
 - When a wait has several causes, its cycles go first to draining, then to loading, then to storing. Between passes, draining is a cause while a load or a store that the pass waits for has rows to wait for, even if its unit is busy too.
+- A chart's ruler numbers the multiples of 10 that there's room for. If it shows cycles but no multiple of 10, it numbers the first.
 - A simulated cell shows its sum before any wrapping.
 - A grouped plan takes the column tiles in order, and within each the row tiles in order, a group at a time. The last group may be short, and none spans two column tiles. For each depth tile in order, it loads the weights unless they're the latest load, and streams the group's row tiles past them in order. A tile's store directly follows its last pass.
 - In a grouped plan, tiles take all of the design's accumulators in turn as they're begun, from 0, carrying on across groups and column tiles.

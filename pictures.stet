@@ -38,6 +38,7 @@ pub fn Timeline.chart(self, from: Cycle, until: Cycle) -> Text {
     }
   }
 
+  if ruler.is_empty() and from < end { ruler = "{from}" }
   var lines: List<List<Text>> = [["cycle", ruler.trim_end()]]
   for row in 0..@design.rows {
     for column in 0..@design.columns {
