@@ -24,7 +24,6 @@ None.
 - A multiply waits for its accumulator's whole store.
 - A pass uses the latest load, and doesn't name a bank. So a plan may load weights that another bank still holds.
 - Banks and accumulators have no limit but memory.
-- In `run` and in a `Simulation`, only the tiles that are begun and not yet stored take memory for their sums.
 - A short last tile of rows streams only the rows that it has. Padding comes only from the depth and the columns.
 - Weights enter at the top of the grid, bottom row first, and move down by the load speed on each cycle. A load's last cycle moves whatever is left.
 - A load never pauses, so it starts only when it can't catch up with a row that needs its bank's old weights. Above speed 1 that's later than at speed 1, and the extra wait is draining.
@@ -34,7 +33,7 @@ None.
 - If any size is 0, the plan is empty and takes no cycles. With no depth, the product is all zeros.
 - A gap between two streams keeps its cause as it marches through the grid, so a cell may show `loading` some cycles after that load has ended. The grid is only `filling` at the start of a program.
 - When a wait has several causes, its cycles go first to draining, then to loading, then to storing. Between passes, draining is a cause while a load or a store that the pass waits for has rows to wait for, even if its unit is busy too.
-- A chart's ruler numbers the multiples of 10 that there's room for. If it shows cycles but no multiple of 10, it numbers the first.
+- A chart's ruler leaves out a multiple of 10 if the number before it leaves no room.
 - A simulated cell shows its sum before any wrapping.
 - A grouped plan takes the column tiles in order, and within each the row tiles in order, a group at a time. The last group may be short, and none spans two column tiles. For each depth tile in order, it loads the weights unless they're the latest load, and streams the group's row tiles past them in order. A tile's store directly follows its last pass.
 - In a grouped plan, tiles take all of the design's accumulators in turn as they're begun, from 0, carrying on across groups and column tiles.

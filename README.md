@@ -117,7 +117,12 @@ The best size saves 23 cycles against size 1.
 
 "Best" means among these sizes, and not among all programs. One with some other order may be faster. A size's plan has the same instructions at every load speed, but the best size may differ.
 
-A comparison keeps no instructions, and once a plan's timing repeats from one column tile to a later one, it just counts the repeats. On the default design, 100,000 by 2,048 by 20,000 takes about 4 ms and 1 MB, and with 64 accumulators about 4 s. If there are too few column tiles to repeat, each size takes about as long as planning it would. `best_plan` builds a whole program, which for that job takes gigabytes.
+A comparison keeps no instructions, and once a plan's timing repeats from one column tile to a later one, it just counts the repeats. On the default design, 100,000 by 2,048 by 20,000 takes about 2 ms and 1 MB, and under 0.1 s with any number of banks and accumulators. `best_plan` builds a whole program, which for that job takes gigabytes.
+
+Spare banks and accumulators cost a comparison next to nothing, but three things can make one slow:
+- **Thousands of sizes.** Each accumulator up to the number of row tiles adds a size, and each size follows at least two column tiles. With an accumulator for each row tile, 1,000,000 by 2,048 by 1,000,000 takes about 3 s, and three times the rows take about 28 s. With 1,024 accumulators, the first takes 0.4 s.
+- **Too few parts for very short tiles.** If a plan takes all of its banks or accumulators before the first is free again, its timing may repeat only after as many column tiles as there are of them. On a 256x256 grid with a tile height of 1, 1,000,000 by 256 by 1,000,000 takes about 14 s with 301 accumulators, and 0.05 s with 1,000.
+- **Too few column tiles to repeat.** Each size then takes up to about as long as planning it would.
 
 ## Looking at a run
 
@@ -127,10 +132,14 @@ A comparison keeps no instructions, and once a plan's timing repeats from one co
 | `Timeline.new(program)` | The timing, which needs no matrices. |
 | `timeline.activity(row, column, cycle)`, `spans(row, column)` | What one cell did, and when. |
 | `timeline.tally()`, `cell_tally(row, column)` | Counts of cell-cycles, each an `i128`, as in `tally.of(:padding)` and `tally.waiting()`. |
-| `timeline.summary()`, `chart(from, until)`, `film(from, until)` | Text: totals, a line for each cell, or a frame for each cycle. |
+| `timeline.summary()`, `chart(from, until)`, `film(from, until)` | Text: totals, a line for each cell, or a frame for each cycle. A chart numbers the multiples of 10, or its first cycle if it shows none. |
 | `Simulation.new(program, left, right)` | The grid itself. `step()` runs a cycle, `cell(row, column)` shows a cell's value, weight and sum, and `finish()` returns the product. |
 
 On one core of a recent Xeon and the default design, `run` multiplies 2,001 by 2,048 by 2,001 in about 0.2 s. It does 10,000 by 2,048 by 10,000 in about 6 s and 1.2 GB, most of which is the product. bench/main.stet times these. A program keeps every instruction, so small grids and short tiles cost more time and memory. A `Simulation` does about 200 million cell-cycles a second, and keeps about 10 bytes for each cell, so use a `Timeline` for the largest grids.
+
+Tall tiles cost memory too. In `run`, a tile that's begun and not yet stored takes about 256 bytes for each of its rows, however narrow the product is, and as much again for each 32 columns after its first 32. So 10,000,000 by 8 by 1 takes 0.3 GB at the default tile height, and 2.9 GB at a height of 10,000,000. In a `Simulation`, each row takes 8 bytes for each of the grid's columns.
+
+Only those tiles keep their sums, so a spare accumulator costs a program and its run about 64 bytes, and a spare bank less. The exception is that a `Simulation` keeps the weights of each bank that it has loaded, at 2 bytes a cell. On a 256x256 grid, 1,000 loaded banks take about 130 MB.
 
 ## What's proved, and what's tested
 
@@ -152,9 +161,11 @@ Only tested:
 - Each wait lasts just as long as the rows, loads and stores that it waits for, and loads take the banks in turn. That's compared with a model that watches markers cross a grid.
 - A plan takes the accumulators in turn, doesn't load the same weights twice in a row, and keeps the default grid fed. Nothing says that it's the fastest program.
 - A grouped plan has the order in NOTES.md, by comparison with a plain model, and size 1 gives `Program.plan`.
-- Each figure in a comparison is what building that plan gives, with or without repeats, and the best plan takes no more cycles than any grouped plan. A comparison of 100,000 by 2,048 by 20,000 stays under 100 MB.
+- Each figure in a comparison is what building that plan gives, with or without repeats, and with too few parts or more than enough. The best plan takes no more cycles than any grouped plan. A comparison of 100,000 by 2,048 by 20,000 stays under 100 MB.
 - The timeline agrees with the simulation for every cell and cycle, each wait goes to the first of its causes, and the tallies add up, even on the largest grid.
-- Spare banks and accumulators, and matrices with no entries, cost little. Planning, running and drawing a job of 50,000 passes stay within a limit on time.
+- Spare banks and accumulators cost little, within the limits above. A long comparison stays cheap with up to 2^40 of each, and neither `run` nor a `Simulation` keeps the sums of stored tiles.
+- Matrices with no entries cost little. Planning, running and drawing a job of 50,000 passes stay within a limit on time.
+- Every chart that shows a cycle has a number on its ruler, and each number begins above its cycle.
 - Which `Refusal` or `RunError` you get, the text of the pictures, a comparison and a `BadGroupSize`, and building and reading a `Matrix`.
 
 Checked at run time: a `Design` field that's out of range is a panic, as is asking for a cell, a cycle or an entry that doesn't exist, or giving `Matrix.new` the wrong number of entries, or a picture a `from` that's after its `until`. So is any index or overflow that the compiler couldn't rule out, as with a program of more than 2^56 tiles, or any job of more than 2^63 cycles.
