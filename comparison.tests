@@ -1,7 +1,7 @@
 import ./design { Side }
-import ./helpers { Case, expect_cheap }
+import ./helpers { Case, counts, expect_cheap }
 import ./program { Program }
-import ./timeline { Activity, Timeline }
+import ./timeline { Timeline }
 
 const small = Design { rows: 2, columns: 2, tile_height: 2, weight_banks: 1, accumulators: 3 }
 const ragged = Shape { rows: 5, depth: 3, columns: 3 }
@@ -14,9 +14,18 @@ test "an entry gives its size, cycles, loads and tally" {
   comparison = Comparison.new(small, ragged)
   expect comparison.entries.map(entry => entry.group_size) == [1, 2, 3]
   expect cycles_and_loads(comparison) == [(59, 12), (47, 8), (36, 4)]
-  expect comparison.entries.map(entry => Activity.all.map(activity => entry.tally.of(activity)))
+  expect comparison.entries.map(entry => counts(entry.tally))
     == [[45, 35, 4, 52, 96, 4], [45, 35, 4, 36, 64, 4], [45, 35, 4, 20, 32, 8]]
   expect comparison.best.group_size == 3 and comparison.cycles_saved() == 23
+}
+
+test "a job with middle depth tiles, repeats and a ragged edge on each axis" {
+  design = Design { rows: 3, columns: 2, tile_height: 2, accumulators: 3, load_speed: 2 }
+  comparison = Comparison.new(design, Shape { rows: 7, depth: 13, columns: 21 })
+  expect cycles_and_loads(comparison) == [(643, 220), (467, 110), (490, 110)]
+  expect comparison.entries.map(entry => counts(entry.tally))
+    == [[1911, 399, 9, 81, 1452, 6], [1911, 399, 9, 75, 144, 264], [1911, 399, 9, 15, 468, 138]]
+  expect comparison.best.group_size == 2 and comparison.cycles_saved() == 176
 }
 
 test "a group hides the loads that a short row tile can't" {
@@ -190,6 +199,14 @@ test "an accumulator beyond the number of row tiles can still save cycles" {
   expect comparison.best.group_size == best
 }
 
+test "a rhythm of three column tiles is exact, however many are left over" {
+  (columns, cycles, loads) =
+    each((8000, 3008, 1000), (8008, 3009, 1001), (8016, 3010, 1002), (8024, 3017, 1003))
+  design = Design { rows: 1, columns: 8, weight_banks: 3, accumulators: 50 }
+  comparison = Comparison.new(design, Shape { rows: 1, depth: 1, columns })
+  expect cycles_and_loads(comparison) == [(cycles, loads)]
+}
+
 test "the repeats of a rhythm are counted, and not followed" {
   expect_cheap(() => {
     comparison = Comparison.new(Design {}, Shape { rows: 256, depth: 256, columns: 32 << 40 })
@@ -310,6 +327,13 @@ test "the text says so if the best size saves no cycles" {
   text = Comparison.new(Design {}, Shape { rows: 1024, depth: 256, columns: 1024 }).text()
   expect text.lines()[1].ends_with("<- best") and text.count("<- best") == 1
   expect text.ends_with("\nThe best size saves no cycles against size 1.\n")
+}
+
+test "a saving of one cycle is in the singular" {
+  design = Design { rows: 2, columns: 2, tile_height: 2 }
+  comparison = Comparison.new(design, Shape { rows: 4, depth: 4, columns: 2 })
+  expect comparison.entries.map(entry => entry.cycles) == [16, 15]
+  expect comparison.text().ends_with("\nThe best size saves 1 cycle against size 1.\n")
 }
 
 test "a best size that only saves loads saves no cycles" {

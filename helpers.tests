@@ -7,6 +7,7 @@ import ./matrix { Matrix }
 import ./product { Product }
 import ./program { Program }
 import ./schedule { Schedule }
+import ./timeline { Activity, Tally }
 
 type Few = Int where 1 <= it <= 4
 type Length = Int where 0 <= it <= 7
@@ -73,6 +74,8 @@ pub fn starts(schedule: Schedule) -> List<Int> {
     :store(store) => Int(store.start)
   })
 }
+
+pub fn counts(tally: Tally) -> List<i128> { Activity.all.map(activity => tally.of(activity)) }
 
 pub fn random_matrix(rows: Size, columns: Size, seed: Int) -> Matrix<i8> {
   var rng = random.new(seed)

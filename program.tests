@@ -81,6 +81,24 @@ test "a refusal says what's wrong" {
   ]
 }
 
+fn refusal_of(call: fn() fails Refusal) -> Text? {
+  call() catch refusal { return "{refusal}" }
+  none
+}
+
+test "a call with several faults is refused for the first, in words" {
+  var program = Program.new(Design { rows: 2, columns: 2 }, Shape { rows: 3, depth: 3, columns: 2 })
+  expect refusal_of(() => program.multiply(5, 7)) == "there's no row tile 5"
+  expect refusal_of(() => program.multiply(0, 7)) == "no weights have been loaded"
+  program.load(0, 0)
+  expect refusal_of(() => program.multiply(0, 7)) == "there's no accumulator 7"
+  expect refusal_of(() => program.accumulate(0, 0))
+    == "the accumulator is empty, so it needs a multiply first"
+  program.multiply(0, 0)
+  expect refusal_of(() => program.multiply(0, 1)) == "tile (0, 0) has already had its multiply"
+  expect refusal_of(() => program.accumulate(0, 0)) == "depth tile 0 is already in the accumulator"
+}
+
 test "a plan gives its tiles the accumulators in turn" {
   accumulators = each(1, 2, 3, 7)
   plan = Program.plan(Design { ..small, accumulators }, Shape { rows: 5, depth: 3, columns: 3 })

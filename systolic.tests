@@ -1,4 +1,4 @@
-import ./helpers { expect_cheap, plain_product, random_matrix }
+import ./helpers { expect_cheap, plain_product, random_matrix, starts }
 
 const design_2x2 = Design { rows: 2, columns: 2, weight_banks: 1 }
 
@@ -13,6 +13,39 @@ test "the README's program by hand is the same as its plan" {
   by_hand.store(accumulator: 0)
   expect by_hand.schedule.steps == Program.plan(design_2x2, shape_of(left, right)).schedule.steps
   expect run(by_hand, left, right).matrix.entries == [-2, 8, -2, 17, -2, 26]
+}
+
+test "the README's table of banks and load speeds" {
+  (weight_banks, cycles) = each(
+    (2, [65_601, 65_569, 65_553]),
+    (4, [65_601, 32_833, 32_801]),
+    (16, [65_601, 32_833, 16_449]),
+  )
+  shape = Shape { rows: 1, depth: 2048, columns: 1000 }
+  for at, load_speed in [1, 2, 4] {
+    expect Program.plan(Design { weight_banks, load_speed }, shape).schedule.cycles() == cycles[at]
+  }
+}
+
+test "a program by hand may take its tiles out of order, and end with unused loads" {
+  design = Design { ..design_2x2, tile_height: 2, accumulators: 9, accumulator_bits: 8 }
+  left = Matrix<i8>.from_rows([[1, 2], [3, 4], [100, 100]])
+  right = Matrix<i8>.from_rows([[1, 1], [1, -1]])
+  var by_hand = Program.new(design, shape_of(left, right))
+  by_hand.load(0, 0)
+  for row_tile in [1, 0] {
+    by_hand.multiply(row_tile, accumulator: 8)
+    by_hand.store(accumulator: 8)
+  }
+
+  by_hand.load(0, 0)
+  by_hand.load(0, 0)
+  expect starts(by_hand.schedule) == [0, 2, 6, 7, 12, 10, 12]
+  expect Timeline.new(by_hand).chart(0, 100).contains("\n0,0    ww#...s##...ww\n")
+
+  expected = Product { matrix: Matrix<Int>.from_rows([[3, -1], [7, -1], [-56, 0]]), wrapped: 1 }
+  expect run(by_hand, left, right) == expected
+  expect Simulation.new(by_hand, left, right).finish() == expected
 }
 
 test "a failure says what's wrong" {

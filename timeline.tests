@@ -1,5 +1,5 @@
 import ./design { Count, Shape, Side, Speed }
-import ./helpers { Case, expect_cheap, expect_panic, starts }
+import ./helpers { Case, counts, expect_cheap, expect_panic, starts }
 import ./schedule { Pass }
 import ./simulation { Simulation }
 
@@ -81,8 +81,6 @@ test "a single row leaves the grid waiting for weights, and fills it only once" 
   tally = Timeline.new(Program.plan(design, Shape { rows: 1, depth: 400, columns: 4 })).tally()
   expect tally.of(:filling) == 48 and tally.of(:loading) > 2 * tally.of(:working)
 }
-
-fn counts(tally: Tally) -> List<i128> { Activity.all.map(activity => tally.of(activity)) }
 
 test "at speed 2, a short tile hides the next load" {
   (design, shape) =
@@ -387,6 +385,17 @@ test "a chart numbers its first cycle just when it shows no multiple of 10" {
   design = Design { rows: 2, columns: 2, weight_banks: 1 }
   timeline = Timeline.new(Program.plan(design, Shape { rows: 9, depth: 3, columns: 2 }))
   expect timeline.cycles == 35 and timeline.chart(from, until).starts_with(beginning)
+}
+
+test "a chart leaves out a number that has no room" {
+  rows = 2_000_000_000
+  design = Design { rows: 1, columns: 1, tile_height: rows }
+  timeline = Timeline.new(Program.plan(design, Shape { rows, depth: 1, columns: 1 }))
+  expect timeline.chart(999_999_990, 1_000_000_021) == """
+    cycle  999999990 1000000000          1000000020
+    0,0    ###############################
+
+    """
 }
 
 type Magnitude = Int where 0 <= it <= 50
