@@ -2,7 +2,7 @@
 import unicode
 import ./design { Axis, Count, Design, Shape, Tiling }
 import ./order { Order }
-import ./schedule { Cycle, Load, Units }
+import ./schedule { Cycle }
 import ./timeline { Activity, Causes, Tally }
 
 // What the grouped plan of one size costs.
@@ -81,14 +81,12 @@ fn cost_of(design: Design, shape: Shape, group_size: Count) -> PlanCost {
     return PlanCost { group_size, cycles: 0, loads: 0, tally: Tally.new() }
   }
 
-  // A dry run adds the other parts as it comes to them, so that spare ones cost nothing.
-  first_parts = Design { ..design, weight_banks: 1, accumulators: 1 }
+  // A dry run adds parts as it comes to them, so that spare ones cost nothing.
   tiling = design.tiling(shape)
   var dry_run = DryRun {
     design,
     order: Order { tiling, accumulators: design.accumulators, group_size },
-    units: Units.new(first_parts),
-    causes: Causes.new(first_parts, tiling),
+    causes: Causes.new(design, tiling, banks: 0, accumulators: 0),
   }
 
   // A ragged last column tile has more padding, so it's never a repeat of the others.
@@ -97,11 +95,11 @@ fn cost_of(design: Design, shape: Shape, group_size: Count) -> PlanCost {
     dry_run.add_column(dry_run.columns + repeats.columns)
   }
 
-  cycles = dry_run.units.cycles()
-  dry_run.tally.add_stretch(dry_run.causes.last_stretch(dry_run.units.drained(), cycles), design)
+  last = dry_run.causes.last_stretch()
+  dry_run.tally.add_stretch(last, design)
   PlanCost {
     group_size,
-    cycles: cycles + repeats.cycles,
+    cycles: last.start + repeats.cycles,
     loads: dry_run.loads + repeats.loads,
     tally: dry_run.tally,
   }
@@ -112,9 +110,7 @@ fn cost_of(design: Design, shape: Shape, group_size: Count) -> PlanCost {
 type DryRun {
   design: Design,
   order: Order,
-  units: Units,
   causes: Causes,
-  latest_load: Load? = none,
   columns: Size = 0,
   loads: Int = 0,
   tally: Tally = Tally.new(),
@@ -154,24 +150,20 @@ fn DryRun.add_column(edit self, column_tile: Size) {
     }
     :accumulate(tile, accumulator) =>
       @add_pass(tiling.rows.length(tile.row), accumulator, is_first: false)
-    :store(tile, accumulator) =>
-      @causes.add_store(@units.start_store(tile, tiling.rows.length(tile.row), accumulator))
+    :store(tile, accumulator) => @causes.add_store(tile, tiling.rows.length(tile.row), accumulator)
   })
 
   @columns += 1
 }
 
 inline fn DryRun.add_load(edit self, depth_tile: Size, column_tile: Size) {
-  load = @units.start_load(@design, @latest_load, depth_tile, column_tile)
-  @causes.add_load(load)
-  @latest_load = load
+  @causes.add_load(depth_tile, column_tile)
   @loads += 1
 }
 
 // Only a pass's height affects its timing, and not which rows it has.
 inline fn DryRun.add_pass(edit self, height: Count, accumulator: Size, is_first: Bool) {
-  pass = @units.start_pass(@design, @latest_load, row_tile: 0, height, accumulator, is_first)
-  @tally.add_stretch(@causes.add_pass(pass), @design)
+  @tally.add_stretch(@causes.add_pass(row_tile: 0, height, accumulator, is_first), @design)
 }
 
 fn DryRun.add_parts_for_column(edit self) {
@@ -179,7 +171,6 @@ fn DryRun.add_parts_for_column(edit self) {
   most_loads = row_tiles.ceil_div(@order.group_size) * @order.tiling.depth.tiles()
   banks = min(@design.weight_banks, @loads + most_loads)
   accumulators = min(@design.accumulators, (@columns + 1) * row_tiles)
-  @units.grow_to(banks, accumulators)
   @causes.grow_to(banks, accumulators)
 }
 
@@ -196,7 +187,7 @@ fn DryRun.follow_to_repeats(edit self, until: Size) -> Repeats {
       @tally.repeat_since(earlier.tally, times)
       return Repeats {
         columns: times * period,
-        cycles: times * (@units.feeder_free - earlier.units.feeder_free),
+        cycles: times * (@causes.units.feeder_free - earlier.causes.units.feeder_free),
         loads: times * (@loads - earlier.loads),
       }
     }
@@ -212,34 +203,36 @@ fn DryRun.follow_to_repeats(edit self, until: Size) -> Repeats {
 
 // Whether the same waits will come again. Whole column tiles have the same instructions, and only
 // differences between cycles matter. Parts are taken in turn, so it matters how soon each one's
-// turn comes, and not which it is. Between column tiles, `causes` knows nothing that `units`
-// doesn't.
+// turn comes, and not which it is.
 fn DryRun.is_repeat_of(self, earlier: DryRun) -> Bool {
-  @stores_repeat(earlier) and @loads_repeat(earlier)
+  @stores_repeat(earlier)
+    and @loads_repeat(earlier)
+    and @lag(@causes.store_held_until) == earlier.lag(earlier.causes.store_held_until)
+    and max(@lag(@causes.load_held_until), 0) == max(earlier.lag(earlier.causes.load_held_until), 0)
 }
 
 // How long after the feeder is free a cycle comes. It's negative for an earlier one.
-fn DryRun.lag(self, cycle: Cycle) -> Int { cycle - @units.feeder_free }
+fn DryRun.lag(self, cycle: Cycle) -> Int { cycle - @causes.units.feeder_free }
 
 fn DryRun.stores_repeat(self, earlier: DryRun) -> Bool {
-  storer_lag = @lag(@units.storer_free)
-  if storer_lag != earlier.lag(earlier.units.storer_free) { return false }
+  storer_lag = @lag(@causes.units.storer_free)
+  if storer_lag != earlier.lag(earlier.causes.units.storer_free) { return false }
 
   // The unused accumulators come first, and none is busy for longer than the storer.
-  unused = @design.accumulators - @units.accumulator_free.size
+  unused = @design.accumulators - @causes.units.accumulator_free.size
   all_turns(unused, min(@design.accumulators, storer_lag), turn => {
     @accumulator_lags(turn) == earlier.accumulator_lags(turn)
   })
 }
 
-// When an accumulator has its sums, and when it's free, if `turn` others are taken before it. Each
+// Until when an accumulator is held, and when it's free, if `turn` others are taken before it. Each
 // of those gets a pass first, so a lag of up to `turn` cycles is as good as none.
 fn DryRun.accumulator_lags(self, turn: Size) -> (Int, Int) {
   accumulator = (@order.first_accumulator(@columns) + turn) % @design.accumulators
-  if accumulator >= @units.accumulator_free.size { return (turn, turn) }
+  if accumulator >= @causes.units.accumulator_free.size { return (turn, turn) }
   (
-    max(@lag(@units.sums_arrived[accumulator]), turn),
-    max(@lag(@units.accumulator_free[accumulator]), turn),
+    max(@lag(@causes.accumulator_held_until[accumulator]), turn),
+    max(@lag(@causes.units.accumulator_free[accumulator]), turn),
   )
 }
 
@@ -247,13 +240,13 @@ fn DryRun.accumulator_lags(self, turn: Size) -> (Int, Int) {
 // are. But once no pass waits for weights, loading them sooner still changes nothing.
 fn DryRun.loads_repeat(self, earlier: DryRun) -> Bool {
   is_ahead = @tally.of(:loading) == earlier.tally.of(:loading)
-  gain = earlier.lag(earlier.units.loader_free) - @lag(@units.loader_free)
+  gain = earlier.lag(earlier.causes.units.loader_free) - @lag(@causes.units.loader_free)
   if gain < 0 or (gain > 0 and not is_ahead) { return false }
 
   // A loader that's ahead can't fall behind for a bank that's been free for as long as all of a
   // repeat's loads take.
   long_free = (earlier.loads - @loads) * @design.load_cycles()
-  unused = @design.weight_banks - @units.bank_free.size
+  unused = @design.weight_banks - @causes.units.bank_free.size
   all_turns(unused, @design.weight_banks, turn => {
     (lag, earlier_lag) = (@bank_lag(turn), earlier.bank_lag(turn))
     lag == earlier_lag or (is_ahead and lag <= max(earlier_lag, long_free))
@@ -263,9 +256,9 @@ fn DryRun.loads_repeat(self, earlier: DryRun) -> Bool {
 // When a bank is free, if `turn` others are taken before it. Each of those gets a load and a pass
 // first, so a lag that's over by the time that both could be done is as good as none.
 fn DryRun.bank_lag(self, turn: Size) -> i128 {
-  after_loads = @lag(@units.loader_free) + i128(turn) * @design.load_cycles()
+  after_loads = @lag(@causes.units.loader_free) + i128(turn) * @design.load_cycles()
   harmless = min(after_loads, turn)
-  free = @units.bank_free.get((@loads + turn) % @design.weight_banks) else return harmless
+  free = @causes.units.bank_free.get((@loads + turn) % @design.weight_banks) else return harmless
   max(@lag(free), harmless)
 }
 

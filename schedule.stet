@@ -53,11 +53,11 @@ internal type Units {
   internal readonly accumulator_free: List<Cycle>,
 }
 
-internal fn Units.new(design: Design) -> Units {
+internal fn Units.new(banks: Size, accumulators: Size) -> Units {
   Units {
-    bank_free: List<Cycle>.filled(design.weight_banks, 0),
-    sums_arrived: List<Cycle>.filled(design.accumulators, 0),
-    accumulator_free: List<Cycle>.filled(design.accumulators, 0),
+    bank_free: List<Cycle>.filled(banks, 0),
+    sums_arrived: List<Cycle>.filled(accumulators, 0),
+    accumulator_free: List<Cycle>.filled(accumulators, 0),
   }
 }
 
@@ -243,7 +243,7 @@ spec fn Schedule.is_covered(self, step: Step) -> Bool {
 }
 
 internal fn Schedule.new(design: Design) -> Schedule {
-  Schedule { design, units: Units.new(design) }
+  Schedule { design, units: Units.new(design.weight_banks, design.accumulators) }
 }
 
 internal fn Schedule.add_load(edit self, depth_tile: Size, column_tile: Size) {

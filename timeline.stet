@@ -2,12 +2,12 @@
 //
 // Timing doesn't depend on the numbers, so this needs only the program. Every cell sees what the
 // top left one saw, `row + column` cycles later, so one record for each pass covers the whole grid.
-part pictures
+part causes, pictures
 
 import unicode
-import ./design { Design, Tiling }
+import ./design { Count, Design, Tiling }
 import ./program { Program }
-import ./schedule { Cycle, Load, Pass, Store }
+import ./schedule { Cycle, Load, Tile, Units }
 
 // The last four are the reasons for waiting.
 pub table Activity | symbol: Char | meaning: Str {
@@ -49,9 +49,10 @@ internal fn Tally.repeat_since(edit self, earlier: Tally, times: Size) {
   }
 }
 
-// A wait and the pass that ends it, as the top left cell sees them. The last one has no pass.
+// A wait and the pass that ends it, as the top left cell sees them. The last one has no pass, and
+// its `start` is where the program ends.
 internal data Stretch {
-  previous_end: Cycle?,
+  feeder_free: Cycle,
   drained: Cycle,
   loaded: Cycle,
   start: Cycle,
@@ -62,77 +63,10 @@ internal data Stretch {
   width: Size = 0,
 }
 
-fn Stretch.is_between_passes(self) -> Bool { @previous_end is not none and @height > 0 }
+// Every pass has a row, so the feeder is free on cycle 0 only before the first.
+fn Stretch.follows_a_pass(self) -> Bool { @feeder_free > 0 }
 
-// Follows a program's steps in order, and works out why each pass waited. It keeps none of them.
-internal type Causes {
-  design: Design,
-  tiling: Tiling,
-  previous_end: Cycle? = none,
-  loader_free: Cycle = 0,
-  bank_free: List<Cycle>,
-  sums_arrived: List<Cycle>,
-
-  // A load or a store is held until the rows that it waits for are out, and so are those that are
-  // behind it in its unit.
-  load_held_until: Cycle = 0,
-  store_held_until: Cycle = 0,
-  accumulator_held_until: List<Cycle>,
-}
-
-internal fn Causes.new(design: Design, tiling: Tiling) -> Causes {
-  Causes {
-    design,
-    tiling,
-    bank_free: List<Cycle>.filled(design.weight_banks, 0),
-    sums_arrived: List<Cycle>.filled(design.accumulators, 0),
-    accumulator_held_until: List<Cycle>.filled(design.accumulators, 0),
-  }
-}
-
-internal inline fn Causes.add_load(edit self, load: Load) {
-  @load_held_until = max(@load_held_until, @bank_free[load.bank])
-  @loader_free = load.start + @design.load_cycles()
-}
-
-internal inline fn Causes.add_store(edit self, store: Store) {
-  @store_held_until = max(@store_held_until, @sums_arrived[store.accumulator])
-  @accumulator_held_until[store.accumulator] = @store_held_until
-}
-
-internal inline fn Causes.add_pass(edit self, pass: Pass) -> Stretch {
-  drained = max(@load_held_until, @accumulator_held_until[pass.accumulator])
-  stretch = Stretch {
-    previous_end: @previous_end,
-    drained,
-    loaded: max(drained, @loader_free),
-    start: pass.start,
-    height: pass.height,
-    depth: @tiling.depth.length(pass.depth_tile),
-    width: @tiling.columns.length(pass.tile.column),
-  }
-
-  @previous_end = pass.start + pass.height
-  @bank_free[pass.bank] = pass.bank_free(@design)
-  @sums_arrived[pass.accumulator] = pass.sums_arrived(@design)
-  stretch
-}
-
-// Adds parts that have never been used, until there are this many.
-internal fn Causes.grow_to(edit self, banks: Size, accumulators: Size) {
-  @bank_free.grow_to(banks, 0)
-  @sums_arrived.grow_to(accumulators, 0)
-  @accumulator_held_until.grow_to(accumulators, 0)
-}
-
-internal fn Causes.last_stretch(self, drained: Cycle, cycles: Cycle) -> Stretch {
-  Stretch {
-    previous_end: @previous_end,
-    drained,
-    loaded: max(drained, @loader_free),
-    start: cycles,
-  }
-}
+fn Stretch.is_between_passes(self) -> Bool { @follows_a_pass() and @height > 0 }
 
 pub type Timeline {
   pub readonly design: Design,
@@ -142,18 +76,20 @@ pub type Timeline {
 
 pub fn Timeline.new(program: Program) -> Timeline {
   design = program.schedule.design
-  var causes = Causes.new(design, program.tiling), stretches = List<Stretch>()
+  var causes = Causes.new(design, program.tiling, design.weight_banks, design.accumulators)
+  var stretches = List<Stretch>()
   for step in program.schedule.steps {
     match step {
-      :load(load) => causes.add_load(load)
-      :store(store) => causes.add_store(store)
-      :pass(pass) => stretches.push(causes.add_pass(pass))
+      :load(load) => causes.add_load(load.depth_tile, load.column_tile)
+      :store(store) => causes.add_store(store.tile, store.height, store.accumulator)
+      :pass(pass) =>
+        stretches.push(causes.add_pass(pass.tile.row, pass.height, pass.accumulator, pass.is_first))
     }
   }
 
-  cycles = program.schedule.cycles()
-  stretches.push(causes.last_stretch(program.schedule.drained(), cycles))
-  Timeline { design, cycles, stretches }
+  last = causes.last_stretch()
+  stretches.push(last)
+  Timeline { design, cycles: last.start, stretches }
 }
 
 pub fn Timeline.activity(self, row: Size, column: Size, cycle: Cycle) -> Activity {
@@ -204,7 +140,7 @@ internal inline fn Tally.add_stretch(edit self, stretch: Stretch, design: Design
   @add(:padding, i128(stretch.height) * (rows * columns - real_cells))
   if stretch.is_between_passes() {
     // Most passes don't wait at all.
-    if stretch.previous_end != stretch.start { @add_spans(stretch.waits(0), rows * columns) }
+    if stretch.feeder_free != stretch.start { @add_spans(stretch.waits(0), rows * columns) }
     return
   }
 
@@ -226,7 +162,7 @@ fn Stretch.spans(self, row: Size, column: Size) -> [Span; 5] {
 // A gap between two passes marches through the grid as rows do, and keeps the cause that held the
 // feeder up. Before the first pass and after the last, a cause ends for every cell at once.
 fn Stretch.waits(self, diagonal: Size) -> [Span; 4] {
-  from = if @previous_end is some(end) { end + diagonal } else { 0 }
+  from = if @follows_a_pass() { @feeder_free + diagonal } else { 0 }
   until = if @height > 0 { @start + diagonal } else { @start }
   delay = if @is_between_passes() { diagonal } else { 0 }
   drained = max(@drained + delay, from)
