@@ -77,10 +77,6 @@ Comparison is Shown {
 fn cost_of(design: Design, shape: Shape, group_size: Count) -> PlanCost {
   claim result.group_size == group_size
 
-  if shape.rows == 0 or shape.depth == 0 or shape.columns == 0 {
-    return PlanCost { group_size, cycles: 0, loads: 0, tally: Tally.new() }
-  }
-
   totals = dry_run.totals_of(design, shape, group_size)
   PlanCost { group_size, cycles: totals.cycles, loads: totals.loads, tally: totals.tally }
 }

@@ -339,7 +339,7 @@ inline fn Program.in_groups(design: Design, shape: Shape, group_size: Count) -> 
   if program.tiles_left() == 0 { return program }
 
   tiling = design.tiling(shape)
-  order = Order { tiling, accumulators: design.accumulators, group_size }
+  var order = Order { tiling, accumulators: design.accumulators, group_size }
   for column in 0..tiling.columns.tiles() {
     invariant program.schedule.design == design and program.tiling == tiling
     invariant stored_tiles(program.schedule.steps).size == column * tiling.rows.tiles()

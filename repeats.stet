@@ -4,28 +4,32 @@ part of dry_run
 // Most plans soon settle into a rhythm that repeats every few column tiles. This finds it by
 // Brent's method, which keeps just one earlier state, and then counts the repeats that fit before
 // `until` without following them.
-fn DryRun.follow_to_repeats(edit self, until: Size) -> Repeats {
+fn DryRun.follow_to_repeats(edit self, until: Size) {
   var kept: DryRun? = none, next_to_keep = 1
-  while @columns < until {
-    @add_column(@columns)
+  while @totals.column_tiles < until {
+    @add_column()
     if kept is some(earlier) and @is_repeat_of(earlier) {
-      period = @columns - earlier.columns
-      times = (until - @columns) / period
-      @tally.repeat_since(earlier.tally, times)
-      return Repeats {
-        columns: times * period,
-        cycles: times * (@causes.units.feeder_free - earlier.causes.units.feeder_free),
-        loads: times * (@loads - earlier.loads),
-      }
+      @totals.skip_repeats(earlier.totals, until)
+      return
     }
 
-    if @columns >= next_to_keep {
+    if @totals.column_tiles >= next_to_keep {
       kept = self
-      next_to_keep = 2 * @columns
+      next_to_keep = 2 * @totals.column_tiles
     }
   }
+}
 
-  Repeats {}
+// Counts what's been added since `earlier` again, as many times as fit before column tile `until`.
+// Each repeat leaves the same waits ahead as it found, so the dry run can carry on from where it
+// is.
+fn Totals.skip_repeats(edit self, earlier: Totals, until: Size) {
+  period = @column_tiles - earlier.column_tiles
+  times = (until - @column_tiles) / period
+  @column_tiles += times * period
+  @cycles += times * (@cycles - earlier.cycles)
+  @loads += times * (@loads - earlier.loads)
+  @tally.repeat_since(earlier.tally, times)
 }
 
 // Whether the same waits will come again. Whole column tiles have the same instructions, and only
@@ -55,7 +59,7 @@ fn DryRun.stores_repeat(self, earlier: DryRun) -> Bool {
 // Until when an accumulator is held, and when it's free, if `turn` others are taken before it. Each
 // of those gets a pass first, so a lag of up to `turn` cycles is as good as none.
 fn DryRun.accumulator_lags(self, turn: Size) -> (Int, Int) {
-  accumulator = (@order.first_accumulator(@columns) + turn) % @design.accumulators
+  accumulator = (@order.next_accumulator + turn) % @design.accumulators
   if accumulator >= @causes.units.accumulator_free.size { return (turn, turn) }
   (
     max(@lag(@causes.accumulator_held_until[accumulator]), turn),
@@ -66,13 +70,13 @@ fn DryRun.accumulator_lags(self, turn: Size) -> (Int, Int) {
 // A loader that outruns the feeder gains on it until it has filled the banks, however many there
 // are. But once no pass waits for weights, loading them sooner still changes nothing.
 fn DryRun.loads_repeat(self, earlier: DryRun) -> Bool {
-  is_ahead = @tally.of(:loading) == earlier.tally.of(:loading)
+  is_ahead = @totals.tally.of(:loading) == earlier.totals.tally.of(:loading)
   gain = earlier.lag(earlier.causes.units.loader_free) - @lag(@causes.units.loader_free)
   if gain < 0 or (gain > 0 and not is_ahead) { return false }
 
   // A loader that's ahead can't fall behind for a bank that's been free for as long as all of a
   // repeat's loads take.
-  long_free = (earlier.loads - @loads) * @design.load_cycles()
+  long_free = (earlier.totals.loads - @totals.loads) * @design.load_cycles()
   unused = @design.weight_banks - @causes.units.bank_free.size
   all_turns(unused, @design.weight_banks, turn => {
     (lag, earlier_lag) = (@bank_lag(turn), earlier.bank_lag(turn))
@@ -85,7 +89,8 @@ fn DryRun.loads_repeat(self, earlier: DryRun) -> Bool {
 fn DryRun.bank_lag(self, turn: Size) -> i128 {
   after_loads = @lag(@causes.units.loader_free) + i128(turn) * @design.load_cycles()
   harmless = min(after_loads, turn)
-  free = @causes.units.bank_free.get((@loads + turn) % @design.weight_banks) else return harmless
+  free =
+    @causes.units.bank_free.get((@next_bank() + turn) % @design.weight_banks) else return harmless
   max(@lag(free), harmless)
 }
 

@@ -62,6 +62,11 @@ internal fn Units.new(banks: Size, accumulators: Size) -> Units {
 }
 
 // Loads take the banks in turn.
+internal inline fn bank_after(design: Design, latest_load: Load?) -> Size {
+  next = if latest_load is some(latest) { latest.bank + 1 } else { 0 }
+  if next < design.weight_banks { next } else { 0 }
+}
+
 internal inline fn Units.start_load(
   edit self,
   design: Design,
@@ -69,8 +74,7 @@ internal inline fn Units.start_load(
   depth_tile: Size,
   column_tile: Size,
 ) -> Load {
-  next_bank = if latest_load is some(latest) { latest.bank + 1 } else { 0 }
-  bank = if next_bank < design.weight_banks { next_bank } else { 0 }
+  bank = bank_after(design, latest_load)
   start = max(@loader_free, @bank_free[bank])
   @loader_free = start + design.load_cycles()
   Load { start, bank, depth_tile, column_tile }
