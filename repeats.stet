@@ -1,9 +1,17 @@
-// Finds where a plan's timing repeats.
+// Finds where a plan's timing repeats, so that a dry run can count the repeats and not follow them.
+//
+// Whole column tiles have the same instructions, apart from which banks and accumulators they take.
+// Those are all alike and are taken in turn, so what matters about one is its *turn*: how many
+// others are taken before it. Timing only adds to cycles and compares them, so what matters about a
+// cycle is its *lag*: how long after the feeder is free it comes. If a dry run has the same lags,
+// turn for turn, as it had some column tiles ago, then all that happened since will happen again.
+//
+// Waiting for every lag to agree would take at least one round of all the parts, however many are
+// spare. So each test below leaves out the differences that can't change a wait or its cause.
 part of dry_run
 
-// Most plans soon settle into a rhythm that repeats every few column tiles. This finds it by
-// Brent's method, which keeps just one earlier state, and then counts the repeats that fit before
-// `until` without following them.
+// Adds column tiles until it has skipped some repeats, or has `until` of them. A repeat may be any
+// number of column tiles long, and Brent's method finds it while keeping just one earlier state.
 fn DryRun.follow_to_repeats(edit self, until: Size) {
   var kept: DryRun? = none, next_to_keep = 1
   while @totals.column_tiles < until {
@@ -21,8 +29,7 @@ fn DryRun.follow_to_repeats(edit self, until: Size) {
 }
 
 // Counts what's been added since `earlier` again, as many times as fit before column tile `until`.
-// Each repeat leaves the same waits ahead as it found, so the dry run can carry on from where it
-// is.
+// Each repeat leaves the same waits ahead as it found, so the dry run carries on from where it is.
 fn Totals.skip_repeats(edit self, earlier: Totals, until: Size) {
   period = @column_tiles - earlier.column_tiles
   times = (until - @column_tiles) / period
@@ -32,51 +39,56 @@ fn Totals.skip_repeats(edit self, earlier: Totals, until: Size) {
   @tally.repeat_since(earlier.tally, times)
 }
 
-// Whether the same waits will come again. Whole column tiles have the same instructions, and only
-// differences between cycles matter. Parts are taken in turn, so it matters how soon each one's
-// turn comes, and not which it is.
 fn DryRun.is_repeat_of(self, earlier: DryRun) -> Bool {
-  @stores_repeat(earlier)
-    and @loads_repeat(earlier)
-    and @lag(@causes.store_held_until) == earlier.lag(earlier.causes.store_held_until)
-    and max(@lag(@causes.load_held_until), 0) == max(earlier.lag(earlier.causes.load_held_until), 0)
+  @stores_repeat(earlier) and @loads_repeat(earlier) and @hold_lags() == earlier.hold_lags()
 }
 
-// How long after the feeder is free a cycle comes. It's negative for an earlier one.
+// It's negative for a cycle before the feeder is free.
 fn DryRun.lag(self, cycle: Cycle) -> Int { cycle - @causes.units.feeder_free }
 
-fn DryRun.stores_repeat(self, earlier: DryRun) -> Bool {
-  storer_lag = @lag(@causes.units.storer_free)
-  if storer_lag != earlier.lag(earlier.causes.units.storer_free) { return false }
+// A hold that's over by the time the feeder is free can't be the cause of a wait.
+fn DryRun.hold_lags(self) -> (Int, Int) {
+  (max(@lag(@causes.load_held_until), 0), max(@lag(@causes.store_held_until), 0))
+}
 
-  // The unused accumulators come first, and none is busy for longer than the storer.
+fn DryRun.stores_repeat(self, earlier: DryRun) -> Bool {
+  if @storer_lag() != earlier.storer_lag() { return false }
+
+  // Unused accumulators have the first turns, and `earlier` had at least as many of them. None is
+  // busy for longer than the storer, so from turn `storer_lag` on, every lag is harmless.
   unused = @design.accumulators - @causes.units.accumulator_free.size
-  all_turns(unused, min(@design.accumulators, storer_lag), turn => {
+  all_turns(unused, min(@design.accumulators, @storer_lag()), turn => {
     @accumulator_lags(turn) == earlier.accumulator_lags(turn)
   })
 }
 
-// Until when an accumulator is held, and when it's free, if `turn` others are taken before it. Each
-// of those gets a pass first, so a lag of up to `turn` cycles is as good as none.
+fn DryRun.storer_lag(self) -> Int { @lag(@causes.units.storer_free) }
+
+// When an accumulator's hold ends, and when it's free. Each one that's taken before it gets a pass,
+// which keeps the feeder for at least a cycle. So lags of up to `turn` are harmless, and count as
+// the same.
 fn DryRun.accumulator_lags(self, turn: Size) -> (Int, Int) {
   accumulator = (@order.next_accumulator + turn) % @design.accumulators
-  if accumulator >= @causes.units.accumulator_free.size { return (turn, turn) }
-  (
-    max(@lag(@causes.accumulator_held_until[accumulator]), turn),
-    max(@lag(@causes.units.accumulator_free[accumulator]), turn),
-  )
+  free = @causes.units.accumulator_free.get(accumulator) else return (turn, turn)
+  (max(@lag(@causes.accumulator_held_until[accumulator]), turn), max(@lag(free), turn))
 }
 
-// A loader that outruns the feeder gains on it until it has filled the banks, however many there
-// are. But once no pass waits for weights, loading them sooner still changes nothing.
+// The loads repeat if their lags agree, or if they're ahead and will stay ahead. The second case is
+// for a loader that outruns the feeder, whose lags keep changing until it has filled every bank.
+//
+// If no cycle since `earlier` went to loading, no load decided a pass's start or the cause of its
+// wait. With the loader and every bank free no later than they were, each coming load ends no later
+// than the one that it repeats, so none of them will decide anything either.
 fn DryRun.loads_repeat(self, earlier: DryRun) -> Bool {
   is_ahead = @totals.tally.of(:loading) == earlier.totals.tally.of(:loading)
-  gain = earlier.lag(earlier.causes.units.loader_free) - @lag(@causes.units.loader_free)
+  gain = earlier.loader_lag() - @loader_lag()
   if gain < 0 or (gain > 0 and not is_ahead) { return false }
 
-  // A loader that's ahead can't fall behind for a bank that's been free for as long as all of a
-  // repeat's loads take.
-  long_free = (earlier.totals.loads - @totals.loads) * @design.load_cycles()
+  // A bank may even be free later than before, if that leaves time for all of a repeat's loads
+  // before the repeat begins. The loader lost no ground, so those loads take no longer than the
+  // repeat does, and such a delay can't grow from one repeat to the next.
+  repeat_loads = @totals.loads - earlier.totals.loads
+  long_free = -repeat_loads * @design.load_cycles()
   unused = @design.weight_banks - @causes.units.bank_free.size
   all_turns(unused, @design.weight_banks, turn => {
     (lag, earlier_lag) = (@bank_lag(turn), earlier.bank_lag(turn))
@@ -84,13 +96,16 @@ fn DryRun.loads_repeat(self, earlier: DryRun) -> Bool {
   })
 }
 
-// When a bank is free, if `turn` others are taken before it. Each of those gets a load and a pass
-// first, so a lag that's over by the time that both could be done is as good as none.
+fn DryRun.loader_lag(self) -> Int { @lag(@causes.units.loader_free) }
+
+// When a bank is free. Each one that's taken before it gets a load and a pass. A lag that's over by
+// the end of those loads delays nothing, and one that's over by the end of those passes isn't seen
+// as draining. So lags that are over by both are harmless, and count as the same.
 fn DryRun.bank_lag(self, turn: Size) -> i128 {
-  after_loads = @lag(@causes.units.loader_free) + i128(turn) * @design.load_cycles()
+  after_loads = @loader_lag() + i128(turn) * @design.load_cycles()
   harmless = min(after_loads, turn)
-  free =
-    @causes.units.bank_free.get((@next_bank() + turn) % @design.weight_banks) else return harmless
+  bank = (@next_bank() + turn) % @design.weight_banks
+  free = @causes.units.bank_free.get(bank) else return harmless
   max(@lag(free), harmless)
 }
 
