@@ -30,16 +30,7 @@ pub fn Timeline.chart(self, from: Cycle, until: Cycle) -> Text {
   require from <= until
 
   end = min(until, @cycles)
-  var ruler = ""
-  for cycle in from..end {
-    if cycle % 10 == 0 and ruler.size <= cycle - from {
-      ruler.add(" ".repeat(cycle - from - ruler.size))
-      ruler.add("{cycle} ")
-    }
-  }
-
-  if ruler.is_empty() and from < end { ruler = "{from}" }
-  var lines: List<List<Text>> = [["cycle", ruler.trim_end()]]
+  var lines: List<List<Text>> = [["cycle", ruler(from, end)]]
   for row in 0..@design.rows {
     for column in 0..@design.columns {
       var symbols = ""
@@ -49,6 +40,27 @@ pub fn Timeline.chart(self, from: Cycle, until: Cycle) -> Text {
   }
 
   unicode.format_table(lines, [:left, :left])
+}
+
+// Numbers the multiples of 10, each beginning above its own cycle.
+fn ruler(from: Cycle, until: Cycle) -> Text {
+  if from >= until { return "" }
+
+  // A chart that shows no multiple of 10 still has to say where it is.
+  first_offset = (-from).floor_mod(10)
+  if first_offset >= until - from { return "{from}" }
+
+  var line = ""
+  for offset in first_offset..until - from by 10 {
+    // A number of ten digits or more leaves no space before the next, which is then left out.
+    has_room = line.is_empty() or line.size < offset
+    if has_room {
+      line.add(" ".repeat(offset - line.size))
+      line.add_int(from + offset)
+    }
+  }
+
+  line
 }
 
 // The grid on each cycle, side by side. It stops early if the program does.
