@@ -158,35 +158,29 @@ pub type Schedule {
   }
 
   // No part is marked as busy for longer than some step needs it.
-  claim @units.loader_free == 0 or any step in @steps {
-    step is :load(load) and @units.loader_free == load.start + @design.load_cycles()
-  }
+  claim @units.loader_free == 0
+    or any step in @steps { step is :load(_) and @units.loader_free == step.end(@design) }
   claim @units.feeder_free == 0 or any step in @steps {
     step is :pass(pass) and @units.feeder_free == pass.start + pass.height
   }
   claim @units.storer_free == 0 or any step in @steps {
-    step is :store(store) and @units.storer_free == store.start + store.height
+    step is :store(_) and @units.storer_free == step.end(@design)
   }
   claim every bank, free in @units.bank_free {
     free == 0 or any step in @steps {
       step is :pass(pass)
         and pass.bank == bank
-        and free + @design.load_cycles()
-          == pass.start + pass.height + @design.columns - 1 + @design.rows
+        and free + @design.load_cycles() == step.end(@design)
     }
   }
   claim every accumulator, arrived in @units.sums_arrived {
     arrived == 0 or any step in @steps {
-      step is :pass(pass)
-        and pass.accumulator == accumulator
-        and arrived == pass.start + pass.height + @design.columns - 1 + @design.rows
+      step is :pass(pass) and pass.accumulator == accumulator and arrived == step.end(@design)
     }
   }
   claim every accumulator, free in @units.accumulator_free {
     free == 0 or any step in @steps {
-      step is :store(store)
-        and store.accumulator == accumulator
-        and free == store.start + store.height
+      step is :store(store) and store.accumulator == accumulator and free == step.end(@design)
     }
   }
 
@@ -198,7 +192,8 @@ spec fn Step.start(self) -> Int {
   }
 }
 
-// The first cycle on which a step is over. A pass is over when its sums have arrived.
+// The first cycle on which a step is over. A pass is over when its sums have arrived. The claims
+// check `Pass.sums_arrived` and `Pass.bank_free` against this, so it mustn't call them.
 internal spec fn Step.end(self, design: Design) -> Int {
   match self {
     :load(load) => load.start + design.load_cycles()
@@ -210,39 +205,30 @@ internal spec fn Step.end(self, design: Design) -> Int {
 // Whether a later instruction of a program waits long enough for an earlier one, if it begins on
 // the cycle `start`.
 spec fn is_safe_start(design: Design, earlier: Step, later: Step, start: Int) -> Bool {
+  end = earlier.end(design)
   match (earlier, later) {
-    (:load(a), :load(_)) => start >= a.start + design.load_cycles()
+    (:load(_), :load(_)) | (:load(_), :pass(_)) | (:store(_), :store(_)) => start >= end
     (:pass(a), :pass(_)) => start >= a.start + a.height
-    (:store(a), :store(_)) => start >= a.start + a.height
-    (:load(a), :pass(_)) => start >= a.start + design.load_cycles()
-    (:pass(a), :load(b)) => a.bank != b.bank
-      or start + design.load_cycles() >= a.start + a.height + design.columns - 1 + design.rows
-    (:pass(a), :store(b)) => a.accumulator != b.accumulator
-      or start >= a.start + a.height + design.columns - 1 + design.rows
-    (:store(a), :pass(b)) => a.accumulator != b.accumulator or start >= a.start + a.height
+    (:pass(a), :load(b)) => a.bank != b.bank or start + design.load_cycles() >= end
+    (:pass(a), :store(b)) => a.accumulator != b.accumulator or start >= end
+    (:store(a), :pass(b)) => a.accumulator != b.accumulator or start >= end
     (:load(_), :store(_)) | (:store(_), :load(_)) => true
   }
 }
 
 // Whether each part that a step uses is marked as busy until the step is done with it.
 spec fn Schedule.is_covered(self, step: Step) -> Bool {
+  end = step.end(@design)
   match step {
-    :load(load) => @units.loader_free >= load.start + @design.load_cycles()
-    :pass(pass) => {
-      end = pass.start + pass.height
-      pass.bank < @units.bank_free.size
-        and pass.accumulator < @units.sums_arrived.size
-        and @units.feeder_free >= end
-        and @units.bank_free[pass.bank] + @design.load_cycles()
-          >= end + @design.columns - 1 + @design.rows
-        and @units.sums_arrived[pass.accumulator] >= end + @design.columns - 1 + @design.rows
-    }
-    :store(store) => {
-      end = store.start + store.height
-      store.accumulator < @units.accumulator_free.size
-        and @units.storer_free >= end
-        and @units.accumulator_free[store.accumulator] >= end
-    }
+    :load(_) => @units.loader_free >= end
+    :pass(pass) => pass.bank < @units.bank_free.size
+      and pass.accumulator < @units.sums_arrived.size
+      and @units.feeder_free >= pass.start + pass.height
+      and @units.bank_free[pass.bank] + @design.load_cycles() >= end
+      and @units.sums_arrived[pass.accumulator] >= end
+    :store(store) => store.accumulator < @units.accumulator_free.size
+      and @units.storer_free >= end
+      and @units.accumulator_free[store.accumulator] >= end
   }
 }
 
