@@ -19,6 +19,7 @@ pub type Program {
   partials: List<Partial?>,
   begun: Set<Tile>,
 }
+  // Each pass has its weights, and each store comes after all of its tile's contributions.
   claim keeps_the_rules(@tiling, @schedule.steps)
 
   // The tiles are the size of the hardware.
@@ -49,26 +50,6 @@ pub type Program {
     }
   }
 
-  claim every accumulator, slot in @partials {
-    if slot is some(partial) {
-      partial.is_added.size == @tiling.depth.tiles()
-        and every depth_tile, is_added in partial.is_added {
-          if is_added {
-            has_pass(@schedule.steps, @schedule.steps.size, accumulator, partial.tile, depth_tile)
-          }
-        }
-    }
-  }
-
-  // Every store comes after all of its tile's contributions.
-  claim every at, step in @schedule.steps {
-    if step is :store(store) {
-      every depth_tile in 0..@tiling.depth.tiles() {
-        has_pass(@schedule.steps, at, store.accumulator, store.tile, depth_tile)
-      }
-    }
-  }
-
   // A program stays with the hardware and the matrices that it was made for.
   claim every pub method {
     @tiling == old @tiling and @schedule.design == old @schedule.design
@@ -94,6 +75,7 @@ spec fn Program.target(self, row_tile: Int, accumulator: Int) -> Tile? {
   Tile { row: row_tile, column: load.column_tile }
 }
 
+// Whether `slot` is a true record of the passes that its accumulator holds.
 spec fn describes(tiling: Tiling, slot: Partial?, held: [Pass]) -> Bool {
   partial = slot else return held.size == 0
   held.size > 0
@@ -102,19 +84,10 @@ spec fn describes(tiling: Tiling, slot: Partial?, held: [Pass]) -> Bool {
         and is_whole(tiling, pass.tile, pass.height)
         and tiling.depth.has(pass.depth_tile)
     })
+    and partial.is_added.size == tiling.depth.tiles()
     and every depth_tile, is_added in partial.is_added {
       times_added(held, depth_tile) == Int(is_added)
     }
-}
-
-// Whether one of the first `count` steps adds that depth tile's contribution to the accumulator.
-spec fn has_pass(steps: [Step], count: Int, accumulator: Int, tile: Tile, depth_tile: Int) -> Bool {
-  any at in 0..min(count, steps.size) {
-    steps[at] is :pass(pass)
-      and pass.accumulator == accumulator
-      and pass.tile == tile
-      and pass.depth_tile == depth_tile
-  }
 }
 
 pub type Refusal =
