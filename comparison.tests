@@ -352,44 +352,3 @@ test "an empty shape has shares of 0.0%" {
 
     """
 }
-
-test "the best plan is the grouped plan of the best size" {
-  (design, shape, size) = each(
-    (small, ragged, 3),
-    (Design {}, Shape { rows: 129, depth: 2048, columns: 1000 }, 2),
-    (
-      Design { rows: 128, columns: 128, accumulators: 8 },
-      Shape { rows: 1024, depth: 2048, columns: 1024 },
-      8,
-    ),
-  )
-  expect Program.best_plan(design, shape).schedule.steps
-    == Program.grouped_plan(design, shape, size).schedule.steps
-}
-
-test "the best plan is the plain one if no group helps" {
-  shape = Shape { rows: 1024, depth: 256, columns: 1024 }
-  expect Program.best_plan(Design {}, shape).schedule.steps
-    == Program.plan(Design {}, shape).schedule.steps
-}
-
-test "the best plan for an empty shape is empty" {
-  (rows, depth) = each((0, 5), (300, 0))
-  expect Program.best_plan(Design {}, Shape { rows, depth, columns: 5 }).schedule.steps.is_empty()
-}
-
-test "no plan that the design allows takes fewer cycles than the best" (case: Case) {
-  (design, shape) = (case.design(), case.shape())
-  cycles = Program.best_plan(design, shape).schedule.cycles()
-  expect cycles <= Program.plan(design, shape).schedule.cycles()
-  for size in 1..=design.accumulators {
-    expect cycles <= Program.grouped_plan(design, shape, size).schedule.cycles()
-  }
-}
-
-test "the best plan is as fast as grouping by hand, where the plain one mostly waits for loads" {
-  design = Design { rows: 256, columns: 256, accumulators: 8 }
-  shape = Shape { rows: 5000, depth: 2048, columns: 5000 }
-  expect Program.plan(design, shape).schedule.cycles() == 2_035_720
-  expect Program.best_plan(design, shape).schedule.cycles() <= 800_895
-}

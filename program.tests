@@ -1,4 +1,4 @@
-import ./helpers { Case, starts }
+import ./helpers { Case }
 import ./schedule { Store }
 
 // There are two tiles along each axis, and the second is short.
@@ -50,24 +50,6 @@ test "one tile's sums never mix with another's" {
   expect program.accumulate(0, 0) fails :accumulator_holds(Tile { row: 0, column: 0 })
 }
 
-test "a plan stores every tile" {
-  shape = Shape { rows: each(0..6), depth: each(0..6), columns: each(0..6) }
-  expect Program.plan(small, shape).tiles_left() == 0
-}
-
-test "a plan is empty if any size is 0, however large the others are" {
-  huge = 1 << 56
-  (rows, depth, columns) = each((0, huge, huge), (huge, 0, huge), (huge, huge, 0))
-  expect Program.plan(small, Shape { rows, depth, columns }).schedule.steps.is_empty()
-  expect Program.grouped_plan(small, Shape { rows, depth, columns }, 2).schedule.steps.is_empty()
-  expect Program.best_plan(small, Shape { rows, depth, columns }).schedule.steps.is_empty()
-}
-
-test "a plan doesn't load the weights that are already there" {
-  plan = Program.plan(small, Shape { rows: 9, depth: 2, columns: 4 })
-  expect plan.schedule.steps.count(step => step is :load(_)) == 2
-}
-
 test "a refusal says what's wrong" {
   refusals: List<Refusal> = [
     :no_such_weights(2, 0),
@@ -97,43 +79,6 @@ test "a call with several faults is refused for the first, in words" {
   program.multiply(0, 0)
   expect refusal_of(() => program.multiply(0, 1)) == "tile (0, 0) has already had its multiply"
   expect refusal_of(() => program.accumulate(0, 0)) == "depth tile 0 is already in the accumulator"
-}
-
-test "a plan gives its tiles the accumulators in turn" {
-  accumulators = each(1, 2, 3, 7)
-  plan = Program.plan(Design { ..small, accumulators }, Shape { rows: 5, depth: 3, columns: 3 })
-  used = plan.schedule.steps.filter_map(step => if step is :store(store) {
-    Int(store.accumulator)
-  } else {
-    none
-  })
-
-  expect used == List.filled_by(6, tile => tile % accumulators)
-}
-
-// 2,048 passes of 128 rows, after one load of 32 cycles, and before one drain of 63 and one store.
-test "a plan keeps the default grid fed from its first row to its last" {
-  plan = Program.plan(Design {}, Shape { rows: 1024, depth: 256, columns: 1024 })
-  expect plan.schedule.cycles() == 262_367
-}
-
-// A short tile can't hide a load or a store, so the sizes here are whole tiles.
-test "with tall tiles and two of each part, a plan leaves no gap between passes" {
-  design = Design { rows: each(1, 3), columns: each(1, 3), tile_height: 5 }
-  (row_tiles, depth_tiles, column_tiles) = (each(1..4), each(2..4), each(1..4))
-  plan = Program.plan(design, Shape {
-    rows: 5 * row_tiles,
-    depth: design.rows * depth_tiles,
-    columns: design.columns * column_tiles,
-  })
-
-  feeding = 5 * row_tiles * depth_tiles * column_tiles
-  expect plan.schedule.cycles() == design.rows + feeding + (design.rows + design.columns - 1) + 5
-}
-
-test "a ragged tile takes as long to load as a whole one, at any speed" {
-  plan = Program.plan(Design { load_speed: 8 }, Shape { rows: 1, depth: 33, columns: 1 })
-  expect starts(plan.schedule) == [0, 4, 4, 8, 72] and plan.schedule.cycles() == 73
 }
 
 fn instructions(program: Program) -> List<Step> {

@@ -1,11 +1,65 @@
-import ./design { Design, Shape }
 import ./fast { run }
-import ./helpers { Case, plain_product, random_matrix }
-import ./program { BadGroupSize, Program }
+import ./helpers { Case, plain_product, random_matrix, starts }
 import ./simulation { Simulation }
 import ./timeline { Timeline }
 
-const one_bank = Design { rows: 2, columns: 2, tile_height: 2, weight_banks: 1 }
+const small = Design { rows: 2, columns: 2, tile_height: 2 }
+const one_bank = Design { ..small, weight_banks: 1 }
+
+test "a plan stores every tile" {
+  shape = Shape { rows: each(0..6), depth: each(0..6), columns: each(0..6) }
+  expect Program.plan(small, shape).tiles_left() == 0
+}
+
+test "a plan is empty if any size is 0, however large the others are" {
+  huge = 1 << 56
+  (rows, depth, columns) = each((0, huge, huge), (huge, 0, huge), (huge, huge, 0))
+  expect Program.plan(small, Shape { rows, depth, columns }).schedule.steps.is_empty()
+  expect Program.grouped_plan(small, Shape { rows, depth, columns }, 2).schedule.steps.is_empty()
+  expect Program.best_plan(small, Shape { rows, depth, columns }).schedule.steps.is_empty()
+}
+
+test "a plan doesn't load the weights that are already there" {
+  plan = Program.plan(small, Shape { rows: 9, depth: 2, columns: 4 })
+  expect plan.schedule.steps.count(step => step is :load(_)) == 2
+}
+
+test "a plan gives its tiles the accumulators in turn" {
+  accumulators = each(1, 2, 3, 7)
+  plan = Program.plan(Design { ..small, accumulators }, Shape { rows: 5, depth: 3, columns: 3 })
+  used = plan.schedule.steps.filter_map(step => if step is :store(store) {
+    Int(store.accumulator)
+  } else {
+    none
+  })
+
+  expect used == List.filled_by(6, tile => tile % accumulators)
+}
+
+// 2,048 passes of 128 rows, after one load of 32 cycles, and before one drain of 63 and one store.
+test "a plan keeps the default grid fed from its first row to its last" {
+  plan = Program.plan(Design {}, Shape { rows: 1024, depth: 256, columns: 1024 })
+  expect plan.schedule.cycles() == 262_367
+}
+
+// A short tile can't hide a load or a store, so the sizes here are whole tiles.
+test "with tall tiles and two of each part, a plan leaves no gap between passes" {
+  design = Design { rows: each(1, 3), columns: each(1, 3), tile_height: 5 }
+  (row_tiles, depth_tiles, column_tiles) = (each(1..4), each(2..4), each(1..4))
+  plan = Program.plan(design, Shape {
+    rows: 5 * row_tiles,
+    depth: design.rows * depth_tiles,
+    columns: design.columns * column_tiles,
+  })
+
+  feeding = 5 * row_tiles * depth_tiles * column_tiles
+  expect plan.schedule.cycles() == design.rows + feeding + (design.rows + design.columns - 1) + 5
+}
+
+test "a ragged tile takes as long to load as a whole one, at any speed" {
+  plan = Program.plan(Design { load_speed: 8 }, Shape { rows: 1, depth: 33, columns: 1 })
+  expect starts(plan.schedule) == [0, 4, 4, 8, 72] and plan.schedule.cycles() == 73
+}
 
 fn listing(program: Program) -> List<Text> {
   program.schedule.steps.map(step => match step {
@@ -123,4 +177,45 @@ test "every size gives the schoolbook product with ragged tiles and a short grou
 
 test "every grouped plan gives the schoolbook product, both run and simulated" (case: Case) {
   expect_schoolbook_products(case.design(), case.shape(), case.seed)
+}
+
+test "the best plan is the grouped plan of the best size" {
+  (design, shape, size) = each(
+    (Design { ..one_bank, accumulators: 3 }, Shape { rows: 5, depth: 3, columns: 3 }, 3),
+    (Design {}, Shape { rows: 129, depth: 2048, columns: 1000 }, 2),
+    (
+      Design { rows: 128, columns: 128, accumulators: 8 },
+      Shape { rows: 1024, depth: 2048, columns: 1024 },
+      8,
+    ),
+  )
+  expect Program.best_plan(design, shape).schedule.steps
+    == Program.grouped_plan(design, shape, size).schedule.steps
+}
+
+test "the best plan is the plain one if no group helps" {
+  shape = Shape { rows: 1024, depth: 256, columns: 1024 }
+  expect Program.best_plan(Design {}, shape).schedule.steps
+    == Program.plan(Design {}, shape).schedule.steps
+}
+
+test "the best plan for an empty shape is empty" {
+  (rows, depth) = each((0, 5), (300, 0))
+  expect Program.best_plan(Design {}, Shape { rows, depth, columns: 5 }).schedule.steps.is_empty()
+}
+
+test "no plan that the design allows takes fewer cycles than the best" (case: Case) {
+  (design, shape) = (case.design(), case.shape())
+  cycles = Program.best_plan(design, shape).schedule.cycles()
+  expect cycles <= Program.plan(design, shape).schedule.cycles()
+  for size in 1..=design.accumulators {
+    expect cycles <= Program.grouped_plan(design, shape, size).schedule.cycles()
+  }
+}
+
+test "the best plan is as fast as grouping by hand, where the plain one mostly waits for loads" {
+  design = Design { rows: 256, columns: 256, accumulators: 8 }
+  shape = Shape { rows: 5000, depth: 2048, columns: 5000 }
+  expect Program.plan(design, shape).schedule.cycles() == 2_035_720
+  expect Program.best_plan(design, shape).schedule.cycles() <= 800_895
 }
