@@ -24,18 +24,6 @@ test "a plan doesn't load the weights that are already there" {
   expect plan.schedule.steps.count(step => step is :load(_)) == 2
 }
 
-test "a plan gives its tiles the accumulators in turn" {
-  accumulators = each(1, 2, 3, 7)
-  plan = Program.plan(Design { ..small, accumulators }, Shape { rows: 5, depth: 3, columns: 3 })
-  used = plan.schedule.steps.filter_map(step => if step is :store(store) {
-    Int(store.accumulator)
-  } else {
-    none
-  })
-
-  expect used == List.filled_by(6, tile => tile % accumulators)
-}
-
 // 2,048 passes of 128 rows, after one load of 32 cycles, and before one drain of 63 and one store.
 test "a plan keeps the default grid fed from its first row to its last" {
   plan = Program.plan(Design {}, Shape { rows: 1024, depth: 256, columns: 1024 })
@@ -99,15 +87,19 @@ test "a refused size says which are allowed" {
 }
 
 test "tiles take the accumulators in turn, across groups and column tiles" {
-  design = Design { ..one_bank, accumulators: 3 }
-  program = Program.grouped_plan(design, Shape { rows: 5, depth: 3, columns: 3 }, 2)
-  used = program.schedule.steps.filter_map(step => if step is :pass(pass) and pass.is_first {
-    Int(pass.accumulator)
-  } else {
-    none
-  })
+  design = Design { ..small, weight_banks: each(1, 2), accumulators: each(1, 2, 3, 7) }
+  shape = Shape { rows: 5, depth: 3, columns: 3 }
+  grouped = Program.grouped_plan(design, shape, each(1..=design.accumulators))
+  in_turn = List.filled_by(6, tile => tile % design.accumulators)
+  for program in [Program.plan(design, shape), grouped] {
+    var begun = List<Int>(), stored = List<Int>()
+    for step in program.schedule.steps {
+      if step is :pass(pass) and pass.is_first { begun.push(pass.accumulator) }
+      if step is :store(store) { stored.push(store.accumulator) }
+    }
 
-  expect used == [0, 1, 2, 0, 1, 2]
+    expect begun == in_turn and stored == in_turn
+  }
 }
 
 test "a size above the number of row tiles makes one group" {
