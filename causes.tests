@@ -119,12 +119,7 @@ fn is_real_cause(activity: Activity, program: Program, diagonal: Int, cycle: Int
 }
 
 test "the timeline says what each simulated cell did" (case: Case, is_planned: Bool) {
-  program = if is_planned {
-    Program.plan(case.design(), case.shape())
-  } else {
-    case.random_program()
-  }
-
+  program = case.program(is_planned)
   timeline = Timeline.new(program)
   var simulation = Simulation.new(program, case.left(), case.right())
   while simulation.step() {
@@ -146,30 +141,30 @@ test "the timeline says what each simulated cell did" (case: Case, is_planned: B
 }
 
 // A load or a store, and the last pass before it that used its bank or its accumulator.
-data Job { end: Int, awaited: Pass? }
+data Transfer { end: Int, awaited: Pass? }
 
-// Whether the last row that the job waits for has yet to reach this diagonal.
-fn Job.waits_for_rows(self, diagonal: Int, cycle: Int) -> Bool {
+// Whether the last row that the transfer waits for has yet to reach this diagonal.
+fn Transfer.waits_for_rows(self, diagonal: Int, cycle: Int) -> Bool {
   @awaited is some(pass) and cycle - (pass.start + pass.height - 1) < diagonal
 }
 
-// The time before, between or after passes, and the jobs that may be unfinished in it.
+// The time before, between or after passes, and the transfers that may be unfinished in it.
 data Gap {
   previous: Pass? = none,
   next: Pass? = none,
-  loads: List<Job> = [],
-  stores: List<Job> = [],
+  loads: List<Transfer> = [],
+  stores: List<Transfer> = [],
 }
 
 fn gaps_in(program: Program) -> List<Gap> {
   var gaps = List<Gap>(), gap = Gap {}, passes = List<Pass>()
   for step in program.schedule.steps {
     match step {
-      :load(load) => gap.loads.push(Job {
+      :load(load) => gap.loads.push(Transfer {
         end: end_of(load, program.schedule.design),
         awaited: passes.last_where(pass => pass.bank == load.bank),
       })
-      :store(store) => gap.stores.push(Job {
+      :store(store) => gap.stores.push(Transfer {
         end: store.start + store.height,
         awaited: passes.last_where(pass => pass.accumulator == store.accumulator),
       })
@@ -177,8 +172,8 @@ fn gaps_in(program: Program) -> List<Gap> {
         gaps.push(Gap { ..gap, next: pass })
         passes.push(pass)
         gap.previous = pass
-        gap.loads.retain(job => pass.start < job.end)
-        gap.stores.retain(job => pass.start < job.end)
+        gap.loads.retain(transfer => pass.start < transfer.end)
+        gap.stores.retain(transfer => pass.start < transfer.end)
       }
     }
   }
@@ -195,25 +190,27 @@ fn causes(design: Design, gaps: [Gap], diagonal: Int, cycle: Int) -> List<Activi
   time = if gap.previous is not none and gap.next is not none { cycle - diagonal } else { cycle }
   if gap.next is some(pass) {
     // A pass waits for its accumulator's last store, and so for the stores ahead of that.
-    own_store = stores.find_last_where(job => job.awaited?.accumulator == pass.accumulator)
+    own_store =
+      stores.find_last_where(transfer => transfer.awaited?.accumulator == pass.accumulator)
     stores.truncate((own_store else -1) + 1)
 
     // A load waits while it would reach one of the grid's rows before the old rows had left that
     // one. A store waits for them to be in the accumulator.
     is_load_held = gap.loads.any(
-      job => design.rows.any_below(
-        row => job.waits_for_rows(row + design.columns, time + row / design.load_speed)
+      transfer => design.rows.any_below(
+        row => transfer.waits_for_rows(row + design.columns, time + row / design.load_speed)
       )
     )
-    if is_load_held or stores.any(job => job.waits_for_rows(design.rows + design.columns, time)) {
+    if is_load_held
+        or stores.any(transfer => transfer.waits_for_rows(design.rows + design.columns, time)) {
       found.push(:draining)
     }
   } else if gap.previous is some(pass) {
     if time < pass.start + pass.height + design.rows + design.columns - 1 { found.push(:draining) }
   }
 
-  if gap.loads.any(job => time < job.end) { found.push(:loading) }
-  if stores.any(job => time < job.end) { found.push(:storing) }
+  if gap.loads.any(transfer => time < transfer.end) { found.push(:loading) }
+  if stores.any(transfer => time < transfer.end) { found.push(:storing) }
   if gap.next is some(pass) and pass.start <= time { found.push(:filling) }
   found
 }

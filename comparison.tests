@@ -3,15 +3,22 @@ import ./helpers { Case, counts, expect_cheap }
 import ./program { Program }
 import ./timeline { Timeline }
 
-const small = Design { rows: 2, columns: 2, tile_height: 2, weight_banks: 1, accumulators: 3 }
-const ragged = Shape { rows: 5, depth: 3, columns: 3 }
+const readme_design = Design {
+  rows: 2,
+  columns: 2,
+  tile_height: 2,
+  weight_banks: 1,
+  accumulators: 3,
+}
+
+const readme_shape = Shape { rows: 5, depth: 3, columns: 3 }
 
 fn cycles_and_loads(comparison: Comparison) -> List<(Int, Int)> {
   comparison.entries.map(entry => (Int(entry.cycles), entry.loads))
 }
 
 test "an entry gives its size, cycles, loads and tally" {
-  comparison = Comparison.new(small, ragged)
+  comparison = Comparison.new(readme_design, readme_shape)
   expect comparison.entries.map(entry => entry.group_size) == [1, 2, 3]
   expect cycles_and_loads(comparison) == [(59, 12), (47, 8), (36, 4)]
   expect comparison.entries.map(entry => counts(entry.tally))
@@ -303,7 +310,7 @@ test "each figure is what building that plan gives, from too few parts to more t
 }
 
 test "the text has a line for each size, marks the best, and says what it saves" {
-  expect "{Comparison.new(small, ragged)}" == """
+  expect "{Comparison.new(readme_design, readme_shape)}" == """
     size  cycles  loads  working  padding  filling  draining  loading  storing
        1      59     12    19.1%    14.8%     1.7%     22.0%    40.7%     1.7%
        2      47      8    23.9%    18.6%     2.1%     19.1%    34.0%     2.1%

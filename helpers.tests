@@ -6,8 +6,11 @@ import ./design { Bits, Design, Shape }
 import ./matrix { Matrix }
 import ./product { Product }
 import ./program { Program }
-import ./schedule { Schedule }
+import ./schedule { Schedule, Tile }
 import ./timeline { Activity, Tally }
+
+pub const small = Design { rows: 2, columns: 2, tile_height: 2 }
+pub const origin = Tile { row: 0, column: 0 }
 
 type Few = Int where 1 <= it <= 4
 type Length = Int where 0 <= it <= 7
@@ -65,6 +68,10 @@ pub fn Case.random_program(self) -> Program {
   }
 
   program
+}
+
+pub fn Case.program(self, is_planned: Bool) -> Program {
+  if is_planned { Program.plan(@design(), @shape()) } else { @random_program() }
 }
 
 pub fn starts(schedule: Schedule) -> List<Int> {

@@ -1,9 +1,8 @@
 import ./fast { run }
-import ./helpers { Case, plain_product, random_matrix, starts }
+import ./helpers { Case, plain_product, random_matrix, small, starts }
 import ./simulation { Simulation }
 import ./timeline { Timeline }
 
-const small = Design { rows: 2, columns: 2, tile_height: 2 }
 const one_bank = Design { ..small, weight_banks: 1 }
 
 test "a plan stores every tile" {

@@ -1,10 +1,8 @@
-import ./helpers { Case }
+import ./helpers { Case, origin, small }
 import ./schedule { Store }
 
-// There are two tiles along each axis, and the second is short.
-const small = Design { rows: 2, columns: 2, tile_height: 2 }
+// On the small design, there are two tiles along each axis, and the second is short.
 const ragged = Shape { rows: 3, depth: 3, columns: 3 }
-const origin = Tile { row: 0, column: 0 }
 
 test "a tile or an accumulator that doesn't exist is refused" {
   var program = Program.new(small, ragged)

@@ -1,7 +1,5 @@
 import ./design { Speed }
-import ./helpers { starts }
-
-const origin = Tile { row: 0, column: 0 }
+import ./helpers { origin, starts }
 
 fn two_tiles(weight_banks: Count, load_speed: Speed = 1) -> Schedule {
   var schedule = Schedule.new(Design { rows: 3, columns: 4, weight_banks, load_speed })
@@ -33,13 +31,15 @@ test "a load of one cycle waits for the old rows to leave the whole grid" {
 // whatever the markers that it can see don't rule out.
 type Few = Int where 1 <= it <= 4
 type Which = Int where 0 <= it <= 1
-type Order = load | pass(Few, Which) | store(Few, Which)
-type Orders = List<Order> where it.size <= 16
+type Call = load | pass(Few, Which) | store(Few, Which)
+type Calls = List<Call> where it.size <= 16
 
-data Job { order: Order, bank: Int, start: Int? = none, rows_left: Int }
+// A call, and how far it has got.
+data Operation { call: Call, bank: Int, start: Int? = none, rows_left: Int }
 
-// One value of a job's row. Its sum is on the way to the accumulator when it's below the grid.
-data Marker { job: Size, row: Int, column: Int }
+// One value of an operation's row. Its sum is on the way to the accumulator when it's below the
+// grid.
+data Marker { operation: Size, row: Int, column: Int }
 
 // Whether weights that began to shift in now would ever be in a row of the grid with a marker.
 fn would_overtake(markers: [Marker], design: Design) -> Bool {
@@ -53,13 +53,18 @@ fn would_overtake(markers: [Marker], design: Design) -> Bool {
   false
 }
 
-fn must_wait(design: Design, job: Job, earlier: Job, earlier_markers: [Marker]) -> Bool {
+fn must_wait(
+  design: Design,
+  operation: Operation,
+  earlier: Operation,
+  earlier_markers: [Marker],
+) -> Bool {
   is_unfinished = earlier.rows_left > 0
-  match (earlier.order, job.order) {
+  match (earlier.call, operation.call) {
     (:load, :load) | (:load, :pass(_, _)) => is_unfinished
     (:pass(_, _), :pass(_, _)) | (:store(_, _), :store(_, _)) => is_unfinished
     (:pass(_, _), :load) =>
-      earlier.bank == job.bank and (is_unfinished or would_overtake(earlier_markers, design))
+      earlier.bank == operation.bank and (is_unfinished or would_overtake(earlier_markers, design))
     (:pass(_, a), :store(_, b)) => a == b and (is_unfinished or not earlier_markers.is_empty())
     (:store(_, a), :pass(_, b)) => a == b and is_unfinished
     (:load, :store(_, _)) | (:store(_, _), :load) => false
@@ -79,44 +84,49 @@ fn marched(markers: [Marker], design: Design) -> List<Marker> {
   next
 }
 
-fn modeled_starts(design: Design, orders: [Order]) -> List<Int> {
-  var jobs = List<Job>(), loads = 0
-  for order in orders {
-    if order is :load { loads += 1 }
-    rows_left: Int = match order {
+fn modeled_starts(design: Design, calls: [Call]) -> List<Int> {
+  var operations = List<Operation>(), loads = 0
+  for call in calls {
+    if call is :load { loads += 1 }
+    rows_left: Int = match call {
       :load => design.rows
       :pass(height, _) | :store(height, _) => height
     }
 
-    jobs.push(Job { order, bank: (loads - 1) % design.weight_banks, rows_left })
+    operations.push(Operation { call, bank: (loads - 1) % design.weight_banks, rows_left })
   }
 
   var markers = List<Marker>(), cycle = 0
-  while jobs.any(job => job.start is none) {
-    for at in 0..jobs.size {
-      if jobs[at].start is not none { continue }
+  while operations.any(operation => operation.start is none) {
+    for at in 0..operations.size {
+      if operations[at].start is not none { continue }
       is_held = at.any_below(
         earlier => must_wait(
           design,
-          jobs[at],
-          jobs[earlier],
-          markers.filter(marker => marker.job == earlier),
+          operations[at],
+          operations[earlier],
+          markers.filter(marker => marker.operation == earlier),
         )
       )
-      if not is_held { jobs[at].start = cycle }
+      if not is_held { operations[at].start = cycle }
     }
 
-    for at, edit job in jobs {
-      if job.start is none or job.rows_left == 0 { continue }
-      job.rows_left -= if job.order is :load { min(design.load_speed, job.rows_left) } else { 1 }
-      if job.order is :pass(_, _) { markers.push(Marker { job: at, row: 0, column: 0 }) }
+    for at, edit operation in operations {
+      if operation.start is none or operation.rows_left == 0 { continue }
+      operation.rows_left -= if operation.call is :load {
+        min(design.load_speed, operation.rows_left)
+      } else {
+        1
+      }
+
+      if operation.call is :pass(_, _) { markers.push(Marker { operation: at, row: 0, column: 0 }) }
     }
 
     markers = marched(markers, design)
     cycle += 1
   }
 
-  jobs.filter_map(job => job.start)
+  operations.filter_map(operation => operation.start)
 }
 
 test "each instruction starts on the first cycle that a watcher of the grid would allow" (
@@ -124,19 +134,19 @@ test "each instruction starts on the first cycle that a watcher of the grid woul
   columns: Few,
   weight_banks: Few,
   load_speed: Few,
-  rest: Orders,
+  rest: Calls,
 ) {
   design = Design { rows, columns, weight_banks, accumulators: 2, load_speed }
-  var orders: List<Order> = [:load]
-  orders.extend(rest)
+  var calls: List<Call> = [:load]
+  calls.extend(rest)
   var schedule = Schedule.new(design)
-  for order in orders {
-    match order {
+  for call in calls {
+    match call {
       :load => schedule.add_load(0, 0)
       :pass(height, accumulator) => schedule.add_pass(0, height, accumulator, false)
       :store(height, accumulator) => schedule.add_store(origin, height, accumulator)
     }
   }
 
-  expect starts(schedule) == modeled_starts(design, orders)
+  expect starts(schedule) == modeled_starts(design, calls)
 }

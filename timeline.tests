@@ -31,12 +31,7 @@ test "faster loads speed up one row against many, if there are banks to spare" {
 }
 
 test "spans and tallies count each cycle of each cell once" (case: Case, is_planned: Bool) {
-  program = if is_planned {
-    Program.plan(case.design(), case.shape())
-  } else {
-    case.random_program()
-  }
-
+  program = case.program(is_planned)
   timeline = Timeline.new(program)
   var whole = Tally {}
   for row in 0..case.grid.0 {
