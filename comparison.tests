@@ -1,5 +1,5 @@
 import ./design { Side }
-import ./helpers { Case, counts, expect_cheap }
+import ./helpers { Case, Few, counts, expect_cheap }
 import ./program { Program }
 import ./timeline { Timeline }
 
@@ -134,32 +134,19 @@ test "a comparison keeps no instructions" {
   }, megabytes: 1)
 }
 
-type Few = Int where 1 <= it <= 6
 type Many = Int where 1 <= it <= 60
 
-test "each figure is what building that plan gives, when there are columns enough to repeat" (
-  grid: (Few, Few),
-  tile_height: Few,
-  weight_banks: Few,
-  accumulators: Few,
-  rows_and_depth: (Few, Few),
-  columns: Many,
-  speed: Few,
-) {
-  design = Design {
-    rows: grid.0,
-    columns: grid.1,
-    tile_height,
-    weight_banks,
-    accumulators,
-    load_speed: each(1, speed),
-  }
+// The case's shape, but never empty, and with this many columns.
+fn wide_shape(case: Case, columns: Count) -> Shape {
+  Shape { rows: case.sizes.0 + 1, depth: case.sizes.1 + 1, columns }
+}
 
-  expect_built_costs(design, Shape {
-    rows: 2 * rows_and_depth.0 - 1,
-    depth: 2 * rows_and_depth.1 - 1,
-    columns: 2 * columns - 1,
-  })
+test "each figure is what building that plan gives, when there are columns enough to repeat" (
+  case: Case,
+  columns: Many,
+) {
+  design = Design { ..case.design(), load_speed: each(1, case.load_speed) }
+  expect_built_costs(design, wide_shape(case, 2 * columns - 1))
 }
 
 // The loader is a cycle quicker than the feeder, so it gains on it until it has filled the banks.
@@ -224,51 +211,34 @@ test "the repeats of a rhythm are counted, and not followed" {
   })
 }
 
-// A small grid, and a job that's a few tiles tall and deep.
-data Narrow { grid: (Few, Few), tile_height: Few, load_speed: Few, rows: Few, depth: Few }
-
-fn Narrow.design(self, weight_banks: Count, accumulators: Count) -> Design {
-  Design {
-    rows: @grid.0,
-    columns: @grid.1,
-    tile_height: @tile_height,
-    weight_banks,
-    accumulators,
-    load_speed: @load_speed,
-  }
-}
-
-fn Narrow.shape(self, columns: Size) -> Shape {
-  Shape { rows: 2 * @rows - 1, depth: 2 * @depth - 1, columns }
-}
-
-// No Narrow job can keep this many of a part busy.
+// No Case can keep this many of a part busy, however wide it is.
 const plenty = 64
 
 type Spare = Int where plenty <= it <= 1 << 40
 
 test "spare accumulators change no figure of a long comparison, and cost little" (
-  job: Narrow,
-  weight_banks: Few,
+  case: Case,
   accumulators: Spare,
 ) {
-  shape = job.shape(columns: 1 << 45)
+  design = Design { ..case.design(), accumulators }
+  shape = wide_shape(case, columns: 1 << 45)
   expect_cheap(() => {
-    expect Comparison.new(job.design(weight_banks, accumulators), shape).entries
-      == Comparison.new(job.design(weight_banks, plenty), shape).entries
+    expect Comparison.new(design, shape).entries
+      == Comparison.new(Design { ..design, accumulators: plenty }, shape).entries
   }, megabytes: 1)
 }
 
 test "spare banks change no figure of a long comparison, and cost little" (
-  job: Narrow,
+  case: Case,
   weight_banks: Spare,
-  few: Few,
   spare: Spare,
 ) {
-  (accumulators, shape) = (each(Int(few), Int(spare)), job.shape(columns: 1 << 45))
+  accumulators = each(Int(case.accumulators), Int(spare))
+  design = Design { ..case.design(), weight_banks, accumulators }
+  shape = wide_shape(case, columns: 1 << 45)
   expect_cheap(() => {
-    expect Comparison.new(job.design(weight_banks, accumulators), shape).entries
-      == Comparison.new(job.design(plenty, accumulators), shape).entries
+    expect Comparison.new(design, shape).entries
+      == Comparison.new(Design { ..design, weight_banks: plenty }, shape).entries
   }, megabytes: 1)
 }
 
@@ -301,12 +271,13 @@ test "more sizes cost next to nothing when there's one depth tile" {
 }
 
 test "each figure is what building that plan gives, from too few parts to more than enough" (
-  job: Narrow,
+  case: Case,
   weight_banks: Many,
   accumulators: Many,
   columns: Many,
 ) {
-  expect_built_costs(job.design(weight_banks, accumulators), job.shape(3 * columns))
+  design = Design { ..case.design(), weight_banks, accumulators }
+  expect_built_costs(design, wide_shape(case, 3 * columns))
 }
 
 test "the text has a line for each size, marks the best, and says what it saves" {

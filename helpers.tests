@@ -12,8 +12,8 @@ import ./timeline { Activity, Tally }
 pub const small = Design { rows: 2, columns: 2, tile_height: 2 }
 pub const origin = Tile { row: 0, column: 0 }
 
-type Few = Int where 1 <= it <= 4
-type Length = Int where 0 <= it <= 7
+pub type Few = Int where 1 <= it <= 6
+type Length = Int where 0 <= it <= 11
 
 // Small enough to watch every cell, and large enough for several tiles along each axis.
 pub data Case {

@@ -99,7 +99,7 @@ fn programs_for(case: Case) -> List<Program> {
 
 test "raising the load speed keeps the instructions, and never adds cycles" (case: Case) {
   var slower = programs_for(Case { ..case, load_speed: 1 })
-  for load_speed in 2..=4 {
+  for load_speed in 2..=6 {
     faster = programs_for(Case { ..case, load_speed })
     for at, program in faster {
       expect instructions(program) == instructions(slower[at])

@@ -1,5 +1,5 @@
 import ./design { Speed }
-import ./helpers { origin, starts }
+import ./helpers { Few, origin, starts }
 
 fn two_tiles(weight_banks: Count, load_speed: Speed = 1) -> Schedule {
   var schedule = Schedule.new(Design { rows: 3, columns: 4, weight_banks, load_speed })
@@ -29,7 +29,6 @@ test "a load of one cycle waits for the old rows to leave the whole grid" {
 
 // The model works out no times. It moves markers through a grid, and on each cycle it starts
 // whatever the markers that it can see don't rule out.
-type Few = Int where 1 <= it <= 4
 type Which = Int where 0 <= it <= 1
 type Call = load | pass(Few, Which) | store(Few, Which)
 type Calls = List<Call> where it.size <= 16

@@ -1,4 +1,4 @@
-import ./helpers { expect_cheap, plain_product, random_matrix, starts }
+import ./helpers { Few, expect_cheap, plain_product, random_matrix, starts }
 
 const design_2x2 = Design { rows: 2, columns: 2, weight_banks: 1 }
 
@@ -73,13 +73,13 @@ test "a simulation keeps no sums for the accumulators that its program doesn't u
   })
 }
 
-type Few = Int where 1 <= it <= 4
-type Spare = Int where 4 <= it <= 1000
+type GroupSize = Int where 1 <= it <= 4
+type Accumulators = Int where 4 <= it <= 1000
 
 // The job has 160 tiles whose sums take 4 MB in all, and a group's take 100 KB at most.
 test "only the tiles in progress keep their sums, however many accumulators a plan takes" (
-  accumulators: Spare,
-  group_size: Few,
+  accumulators: Accumulators,
+  group_size: GroupSize,
   depth: Few,
 ) {
   is_simulated = each(false, true)
