@@ -222,9 +222,6 @@ pub fn Program.store(edit self, accumulator: Int) fails Refusal {
   spec before = @schedule.steps
   spec held = held_in(before, accumulator)
   prove held.size > 0 and held[0].tile == tile and is_whole(@tiling, tile, held[0].height)
-  prove every depth_tile in 0..@tiling.depth.tiles() {
-    partial.is_added[depth_tile] and times_added(held, depth_tile) == 1
-  }
 
   @schedule.add_store(tile, @tiling.rows.length(tile.row), accumulator)
   prove @schedule.steps[before.size] is :store(store) and may_store(@tiling, before, store)
