@@ -75,7 +75,7 @@ A **load** puts the weights for one depth tile and one column tile in a **bank**
 | `tile_height` | 128 | The most rows of the left matrix that one instruction streams. |
 | `weight_banks` | 2 | Weights for each cell. With two, a load can overlap a multiply. |
 | `accumulators` | 2 | Tiles of the product that can be in progress. |
-| `accumulator_bits` | 32 | From 1 to 64. A larger sum wraps, and `product.wrapped` counts the entries that did. |
+| `accumulator_bits` | 32 | From 1 to 64. A larger sum wraps, as in two's complement, and `product.wrapped` counts the entries that did. |
 | `load_speed` | 1 | Rows of weights that a load shifts in on each cycle, from 1 up. At `rows` or more, a load takes one cycle. |
 
 ## Writing your own program
